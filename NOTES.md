@@ -1,0 +1,23 @@
+# Notes
+
+## Open questions
+SPEC.md is a short brief, so these were decided here. The owner may want them otherwise.
+- **What does the crocodile want?** She wants the shore where the heart is: her den if it's in his
+  chest, and the tree if it's there. If she only wanted to eat him, she'd never listen.
+- **Who gets what she pays?** The monkey does, if he escapes. That gives him a reason to hold back a
+  good card.
+- **What does a card prove?** Only that he drew it. Every card is in both decks, so none settles
+  where the heart is.
+
+## Rules that must always hold
+1. The monkey can't show a card that he doesn't hold, and a card that's shown stays shown.
+2. The monkey may always stay silent.
+3. The crocodile's odds are exactly what the published card frequencies and model of silence give,
+   however the monkey plays.
+4. The crocodile, whether computer or player, learns nothing of the heart or the hidden cards until
+   the crossing is over. The computer's odds are hidden until then too.
+5. The heart is rolled, the cards are drawn, and the computer's monkey keeps quiet, at the published
+   rates.
+6. The crocodile pays once for each question and for nothing else. A move that's refused changes
+   nothing.
+7. Every crossing ends on a shore.
