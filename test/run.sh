@@ -1,0 +1,6 @@
+#!/bin/sh
+# Runs the built program, $PROGRAM, in an empty folder.
+set -e
+
+"$PROGRAM" > out
+grep -q 'No beat at his wrist' out
