@@ -9,6 +9,6 @@ Options is cli.Cli
 
 fn main() -> u8 {
   _ = cli.read<Options>("monkey-heart") catch e { return cli.report(e) }
-  Console.print(rulebook.card_frequencies())
+  Console.print(rulebook.text())
   0
 }

@@ -1,0 +1,75 @@
+// Bayes' rule, in whole numbers, so that nothing is rounded until it's printed.
+import ./cards { Card, Lean, Place, Topic, pile_size }
+import ./silence { Pressure, chances, still_hidden }
+
+// All that's public about one topic.
+pub type Clue = shown(Lean) | silent(Pressure)
+
+// One clue for each topic, in the order of `Topic.all`.
+pub type Clues = [Clue; 4]
+
+// The weight of the evidence for each place. Only their ratio has a meaning.
+pub data Odds { tree: Int, chest: Int }
+
+// How many ways there are to get this clue, if the heart is in that place. A shown card counts its
+// copies, since when he shows a card has nothing to do with the heart. A silence counts the pairs
+// of a draw and a chance that leave him with nothing shown.
+fn ways(topic: Topic, clue: Clue, place: Place) -> Int {
+  claim 1 <= result <= pile_size * chances
+
+  match clue {
+    :shown(lean) => Card { topic, lean }.copies(place)
+    :silent(pressure) => topic.blanks(place) * chances
+      + Lean.all.sum(lean => Card { topic, lean }.copies(place) * still_hidden(lean, pressure))
+  }
+}
+
+// What one clue says by itself.
+pub fn of_clue(topic: Topic, clue: Clue) -> Odds {
+  Odds { tree: ways(topic, clue, :tree), chest: ways(topic, clue, :chest) }
+}
+
+// The heart is as likely to be in either place, and each topic is drawn apart from the others, so
+// the clues' weights multiply.
+pub fn of_clues(clues: Clues) -> Odds {
+  // No way of playing makes her certain, or leaves her without odds.
+  claim result.tree >= 1 and result.chest >= 1
+
+  var odds = Odds { tree: 1, chest: 1 }
+  for topic in Topic.all {
+    weight = of_clue(topic, clues[Int(topic)])
+    odds = Odds { tree: odds.tree * weight.tree, chest: odds.chest * weight.chest }
+  }
+
+  odds
+}
+
+// The chance that the heart is in the tree, to the nearest percent.
+pub fn Odds.percent(self) -> Int {
+  total = @tree + @chest
+  (200 * @tree + total) / (2 * total)
+}
+
+// What these odds multiply the tree's side by, as in "x1.50".
+pub fn Odds.factor(self) -> Text { "x{(F64(@tree) / F64(@chest)).to_fixed(2)}" }
+
+spec fn favors_tree_less(a: Odds, b: Odds) -> Bool { a.tree * b.chest < b.tree * a.chest }
+
+// Before he has had a turn, silence means nothing.
+claim every topic: Topic {
+  of_clue(topic, :silent(:unheard)).tree == of_clue(topic, :silent(:unheard)).chest
+}
+
+// After that it counts against him, and the harder he was pressed, the more it does.
+claim every topic: Topic, less: Pressure, more: Pressure {
+  if less.is_below(more) {
+    favors_tree_less(of_clue(topic, :silent(more)), of_clue(topic, :silent(less)))
+  }
+}
+
+// The dilemma of the game: once he's asked, owning up to a mild card beats silence on some topics,
+// and not on others.
+claim every topic: Topic {
+  favors_tree_less(of_clue(topic, :silent(:asked)), of_clue(topic, :shown(:mild_chest)))
+    == (topic != :branch)
+}
