@@ -15,6 +15,7 @@ pub data Odds { tree: Int, chest: Int }
 // copies, since when he shows a card has nothing to do with the heart. A silence counts the pairs
 // of a draw and a chance that leave him with nothing shown.
 fn ways(topic: Topic, clue: Clue, place: Place) -> Int {
+  claim result == draws.sum(draw => explains(topic, draw, clue, place))
   claim 1 <= result <= pile_size * chances
 
   match clue {
@@ -29,19 +30,18 @@ pub fn of_clue(topic: Topic, clue: Clue) -> Odds {
   Odds { tree: ways(topic, clue, :tree), chest: ways(topic, clue, :chest) }
 }
 
-// The heart is as likely to be in either place, and each topic is drawn apart from the others, so
-// the clues' weights multiply.
+// Each topic is drawn apart from the others, so their ways multiply.
+fn all_ways(clues: Clues, place: Place) -> Int {
+  ways(:pulse, clues[0], place) * ways(:branch, clues[1], place) * ways(:gaze, clues[2], place)
+    * ways(:parrot, clues[3], place)
+}
+
+// The heart is as likely to be in either place, so only the clues tip the odds.
 pub fn of_clues(clues: Clues) -> Odds {
   // No way of playing makes her certain, or leaves her without odds.
   claim result.tree >= 1 and result.chest >= 1
 
-  var odds = Odds { tree: 1, chest: 1 }
-  for topic in Topic.all {
-    weight = of_clue(topic, clues[Int(topic)])
-    odds = Odds { tree: odds.tree * weight.tree, chest: odds.chest * weight.chest }
-  }
-
-  odds
+  Odds { tree: all_ways(clues, :tree), chest: all_ways(clues, :chest) }
 }
 
 // The chance that the heart is in the tree, to the nearest percent.
@@ -52,6 +52,19 @@ pub fn Odds.percent(self) -> Int {
 
 // What these odds multiply the tree's side by, as in "x1.50".
 pub fn Odds.factor(self) -> Text { "x{(F64(@tree) / F64(@chest)).to_fixed(2)}" }
+
+const draws: [Lean?; 5] = [none, :strong_tree, :mild_tree, :mild_chest, :strong_chest]
+
+// How well one draw explains a clue: how often it's drawn, times how often it then gives the clue.
+spec fn explains(topic: Topic, draw: Lean?, clue: Clue, place: Place) -> Int {
+  match (draw, clue) {
+    (none, :shown(_)) => 0
+    (none, :silent(_)) => topic.blanks(place) * chances
+    (some(lean), :shown(seen)) => if lean == seen { Card { topic, lean }.copies(place) } else { 0 }
+    (some(lean), :silent(pressure)) =>
+      Card { topic, lean }.copies(place) * still_hidden(lean, pressure)
+  }
+}
 
 spec fn favors_tree_less(a: Odds, b: Odds) -> Bool { a.tree * b.chest < b.tree * a.chest }
 

@@ -20,3 +20,55 @@ test "percentages round to the nearest" {
   expect Odds { tree: 1, chest: 2 }.percent() == 33
   expect Odds { tree: 1, chest: 7 }.percent() == 13
 }
+
+// The published numbers, written out again, so that this model shares nothing with the code. The
+// columns are the four leans and then the blank.
+const tree_piles = [[6, 6, 4, 2, 2], [6, 3, 2, 1, 8], [4, 8, 6, 1, 1], [8, 4, 3, 1, 4]]
+const chest_piles = [[2, 4, 5, 7, 2], [1, 2, 3, 6, 8], [1, 6, 7, 5, 1], [3, 3, 4, 6, 4]]
+
+const hidden_tenths = [
+  [10, 10, 10, 10, 10],
+  [8, 8, 10, 10, 10],
+  [6, 7, 10, 10, 10],
+  [1, 1, 3, 9, 10],
+]
+
+// Bayes' rule the long way: adds up how well each of the 625 hands explains all of the clues.
+fn weigh_every_hand(clues: Clues, piles: [[Int; 5]; 4]) -> Int {
+  var total = 0
+  for hand in 0..625 {
+    var weight = 1, rest = hand
+    for topic, clue in clues {
+      draw = rest % 5
+      rest /= 5
+      weight *= piles[topic][draw] * match clue {
+        :shown(lean) => if Int(lean) == draw { 1 } else { 0 }
+        :silent(pressure) => hidden_tenths[Int(pressure)][draw]
+      }
+    }
+
+    total += weight
+  }
+
+  total
+}
+
+fn every_clue() -> List<Clue> {
+  Lean.all.map(lean => Clue.shown(lean)) + Pressure.all.map(pressure => Clue.silent(pressure))
+}
+
+test "for every set of clues, the odds are those that counting every hand gives" {
+  for pulse in every_clue() {
+    for branch in every_clue() {
+      for gaze in every_clue() {
+        for parrot in every_clue() {
+          clues = [pulse, branch, gaze, parrot]
+          expect of_clues(clues) == Odds {
+            tree: weigh_every_hand(clues, tree_piles),
+            chest: weigh_every_hand(clues, chest_piles),
+          }
+        }
+      }
+    }
+  }
+}
