@@ -1,0 +1,108 @@
+// The referee of one crossing. It alone holds both the secrets and the view.
+import ./cards { Card, Topic }
+import ./deal { Deal }
+import ./river { Move, View, daylight }
+
+pub type Role = monkey | crocodile
+
+// In pearls.
+pub const question_price = 1
+pub const right_shore_prize = 40
+pub const escape_prize = 5
+
+// A turn in which the monkey stays silent shows no cards.
+pub type Action = show(List<Card>) | move(Move)
+
+// An action, and the view that it led to.
+pub data Step { action: Action, view: View }
+
+pub type Crossing {
+  pub readonly deal: Deal,
+  pub readonly view: View,
+  // Whose turn it is, or none once they're ashore.
+  pub readonly turn: Role?,
+  pub readonly pearls_paid: Int,
+  pub readonly steps: List<Step>,
+}
+  // No card on the table is forged.
+  claim every topic: Topic {
+    if @view.clue(topic) is :shown(lean) { @deal.card_on(topic) == Card { topic, lean } }
+  }
+  // A crossing is over just when they're ashore.
+  claim (@turn is none) == (@view.shore() is not none)
+  claim 0 <= @pearls_paid <= (daylight - @view.moves_left) * question_price
+
+pub type BadShow = not_held | already_shown
+pub type OutOfTurn {}
+
+pub fn Crossing.new(deal: Deal) -> Crossing {
+  // Every crossing looks the same at the start.
+  claim result.view == View.start() and result.pearls_paid == 0
+
+  Crossing { deal, view: View.start(), turn: :monkey, pearls_paid: 0, steps: [] }
+}
+
+// The monkey's turn.
+pub fn Crossing.show(edit self, shown: [Card]) {
+  // He may show any cards that he holds and hasn't shown, and no others.
+  claim succeeds
+    == (old @turn == :monkey and shown.all(card => {
+      @deal.holds(card) and (old @view).clue(card.topic) is :silent(_)
+    }))
+
+  // He may always stay silent.
+  claim if old @turn == :monkey and shown.is_empty() { succeeds }
+
+  // What she sees next depends on the cards that he chose, and not on the deal.
+  claim if succeeds {
+    @view == (old @view).after_showing(shown) and @turn == :crocodile
+  }
+
+  // A card that's shown stays shown.
+  claim every topic: Topic {
+    if (old @view).clue(topic) is :shown(_) { @view.clue(topic) == (old @view).clue(topic) }
+  }
+
+  claim @deal == old @deal and @pearls_paid == old @pearls_paid
+  claim @view.moves_left == old @view.moves_left
+  claim if fails { identical(self, old self) }
+
+  if @turn != :monkey { fail OutOfTurn {} }
+  if not shown.all(card => @deal.holds(card)) { fail BadShow.not_held }
+  if shown.any(card => @view.clue(card.topic) is :shown(_)) { fail BadShow.already_shown }
+
+  @view = @view.after_showing(shown)
+  @turn = :crocodile
+  @steps.push(Step { action: :show(copy shown), view: @view })
+}
+
+// The crocodile's turn.
+pub fn Crossing.move(edit self, move: Move) {
+  // Neither a refusal nor a move tells her anything about the deal.
+  claim succeeds == (old @turn == :crocodile and (old @view).refusal(move) is none)
+  claim if succeeds { @view == (old @view).after_move(move) }
+
+  // She pays for a question, and for nothing else.
+  claim @pearls_paid
+    == old @pearls_paid + if succeeds and move is :ask(_) { question_price } else { 0 }
+  claim @deal == old @deal
+  claim if fails { identical(self, old self) }
+
+  if @turn != :crocodile { fail OutOfTurn {} }
+  if @view.refusal(move) is some(reason) { fail reason }
+
+  @view = @view.after_move(move)
+  if move is :ask(_) { @pearls_paid += question_price }
+  @turn = if @view.shore() is none { :monkey } else { none }
+  @steps.push(Step { action: :move(move), view: @view })
+}
+
+// The pearls that a player has won, once they're ashore.
+pub fn Crossing.score(self, role: Role) -> Int? {
+  shore = try @view.shore()
+  match role {
+    :monkey => if shore == :tree { escape_prize + @pearls_paid } else { 0 }
+    :crocodile =>
+      (if shore.right_for == @deal.heart { right_shore_prize } else { 0 }) - @pearls_paid
+  }
+}
