@@ -1,14 +1,9 @@
 // The referee of one crossing. It alone holds both the secrets and the view.
 import ./cards { Card, Topic }
 import ./deal { Deal }
-import ./river { Move, View, daylight }
+import ./river { Move, View, daylight, escape_prize, question_price, right_shore_prize }
 
 pub type Role = monkey | crocodile
-
-// In pearls.
-pub const question_price = 1
-pub const right_shore_prize = 40
-pub const escape_prize = 5
 
 // A turn in which the monkey stays silent shows no cards.
 pub type Action = show(List<Card>) | move(Move)

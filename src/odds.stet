@@ -11,6 +11,10 @@ pub type Clues = [Clue; 4]
 // The weight of the evidence for each place. Only their ratio has a meaning.
 pub data Odds { tree: Int, chest: Int }
 
+pub fn Odds.on(self, place: Place) -> Int {
+  if place is :tree { @tree } else { @chest }
+}
+
 // How many ways there are to get this clue, if the heart is in that place. A shown card counts its
 // copies, since when he shows a card has nothing to do with the heart. A silence counts the pairs
 // of a draw and a chance that leave him with nothing shown.

@@ -16,6 +16,11 @@ pub const strokes_to_shore = 2
 // The most moves that she can make before dark.
 pub const daylight = 5
 
+// The stakes, in pearls.
+pub const question_price = 1
+pub const right_shore_prize = 40
+pub const escape_prize = 5
+
 // Strokes from midstream, counted toward the tree.
 pub type Position = Int where -strokes_to_shore <= it <= strokes_to_shore
 
