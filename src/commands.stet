@@ -29,7 +29,7 @@ fn shore_named(word: Str) -> Shore? {
 }
 
 fn parse_monkey(words: [Str]) -> Command? {
-  if words is ["silent" | "silence" | "s"] { return :show([]) }
+  if words is ["silent" | "silence" | "s"] | ["stay", "silent"] { return :show([]) }
 
   names = if words[0] == "show" { words[1..] } else { words }
   if names.is_empty() { return none }

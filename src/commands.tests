@@ -2,7 +2,7 @@ test "the monkey names the topics of the cards to show" {
   expect parse("show pulse", :monkey) == :show([:pulse])
   expect parse("  SHOW Gaze,pa ", :monkey) == :show([:gaze, :parrot])
   expect parse("b b pu", :monkey) == :show([:branch, :pulse])
-  expect parse(each("silent", "silence", "s"), :monkey) == :show([])
+  expect parse(each("silent", "stay silent", "silence", "s"), :monkey) == :show([])
 }
 
 test "a slip of the fingers is never taken for silence, or for part of a move" {

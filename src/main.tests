@@ -5,6 +5,16 @@ fn with_game(scene: fn()) { scenarios.run(main, autostart: false, scene) }
 
 test "the rules are published" with scenarios {
   with_game(() => {
-    expect run_command("") == CommandResult { stdout: "{rulebook.text()}\n" }
+    expect run_command("--rules") == CommandResult { stdout: rulebook.text() }
+  })
+}
+
+test "the game ends politely when its input does, even after bytes that aren't text"
+    with scenarios {
+  with_game(() => {
+    result = run_command("--seed 3", input: [0xff, 0xfe, '\n'])
+    expect result.exit_code == 0
+    expect result.stdout.contains("I didn't follow that.")
+    expect result.stdout.contains("You leave the river.\n")
   })
 }

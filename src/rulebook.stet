@@ -75,3 +75,18 @@ pub fn model_of_silence() -> Text {
     {worth}
     """
 }
+
+pub const commands: Str = """
+  COMMANDS
+  show TOPIC...  as the monkey, show your cards on these topics
+  silent         as the monkey, show nothing
+  look           see the river and the cards again
+  cards          see the card frequencies
+  model          see the model of silence
+  rules          see all of the rules
+  quit           leave the game
+
+  The topics are pulse, branch, gaze and parrot. You may drop the verb and
+  shorten a name, so "pu g" shows two cards. "s" is short for silent.
+
+  """

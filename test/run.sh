@@ -2,5 +2,5 @@
 # Runs the built program, $PROGRAM, in an empty folder.
 set -e
 
-"$PROGRAM" > out
+"$PROGRAM" --rules > out
 grep -q 'No beat at his wrist' out

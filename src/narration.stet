@@ -1,0 +1,97 @@
+// The words and pictures of a crossing. Each function returns whole lines.
+import unicode
+import ./cards { Card, Place, Topic }
+import ./deal { Deal }
+import ./odds { Clue }
+import ./river { Move, Position, Shore, View, strokes_to_shore }
+
+table question(topic: Topic) -> Str {
+  :pulse  => "Give me your wrist, little one. What would I feel?"
+  :branch => "Which branch did you hang it on, exactly?"
+  :gaze   => "Look at me. Where do your eyes keep going?"
+  :parrot => "That parrot sees everything. What does she say?"
+}
+
+// Where a stroke has brought them.
+table arrival(position: Position) -> Str {
+  -2 => "into the dark of the den"
+  -1 => "to the black water beside the den"
+  0  => "back to midstream"
+  1  => "to the shallows below the tree"
+  2  => "up onto the roots of the tree"
+}
+
+// `view` is the one that the move led to.
+pub fn her_move(move: Move, view: View) -> Text {
+  match move {
+    :ask(topic) => "She pays a pearl. \"{question(topic)}\"\n"
+    :swim(_) => "She swims {arrival(view.position)}.\n"
+  }
+}
+
+pub fn your_cards(shown: [Card]) -> Text {
+  if shown.is_empty() { return "You say nothing.\n" }
+  shown.map(card => "You show her: {card.text()}.\n").join("")
+}
+
+pub fn secret(heart: Place) -> Text {
+  match heart {
+    :tree => "Your heart really is in the tree. Now to make her believe it.\n"
+    :chest => "Your heart is in your chest. She must not work that out.\n"
+  }
+}
+
+fn river(view: View, pearls_paid: Int) -> Text {
+  var water = ""
+  for position in 1 - strokes_to_shore..strokes_to_shore {
+    water += if position == view.position { "~~=@=~~" } else { "~~~.~~~" }
+  }
+
+  moves = view.moves_left.with_noun("move", "moves")
+  "  DEN |{water}| TREE   {moves} till dark, {pearls_paid.with_noun("pearl", "pearls")} paid\n"
+}
+
+fn worth(topic: Topic, clue: Clue) -> Text { odds.of_clue(topic, clue).factor() }
+
+pub fn indented_table(rows: [List<Text>], alignments: [unicode.Align]) -> Text {
+  unicode.format_table(rows, alignments).lines().map(line => "  {line.trim_end()}\n").join("")
+}
+
+// Each topic's row sets what its card is worth beside what silence would be.
+pub fn monkey_board(deal: Deal, view: View, pearls_paid: Int) -> Text {
+  var rows: List<List<Text>> = [["", "your hand", "if shown", "if silent", ""]]
+  for topic in Topic.all {
+    pressure = view.pressure(topic)
+    silence = worth(topic, :silent(pressure))
+    note = if pressure is :calm { "" } else { pressure.name }
+    rows.push(match deal.card_on(topic) {
+      none => [topic.name, "(a blank)", "-", silence, note]
+      some(card) if view.clue(topic) is :shown(_) => [
+        topic.name,
+        card.text(),
+        worth(topic, :shown(card.lean)),
+        "-",
+        "shown",
+      ]
+      some(card) => [topic.name, card.text(), worth(topic, :shown(card.lean)), silence, note]
+    })
+  }
+
+  "\n{river(view, pearls_paid)}\n{indented_table(rows, [:left, :left, :right, :right, :left])}\n"
+}
+
+pub fn monkey_prompt(deal: Deal, view: View) -> Text {
+  unshown = deal.hand().map(card => card.topic).filter(topic => view.clue(topic) is :silent(_))
+  if unshown.is_empty() {
+    return "Your turn: with no card to show, you can only stay silent.\n"
+  }
+
+  "Your turn: show ({unshown.map(topic => topic.name).join(", ")}) or stay silent?\n"
+}
+
+pub table ending(heart: Place, shore: Shore) -> Str {
+  :tree  | :tree => "He fetches his heart down to show her, and they part as friends."
+  :chest | :tree => "\"Who keeps his heart in a tree?\" he calls down, well out of reach."
+  :tree  | :den  => "He was telling the truth. She has lost a friend, and has no heart to eat."
+  :chest | :den  => "His heart was in his chest all along. She dines well."
+}
