@@ -28,6 +28,10 @@ fn shore_named(word: Str) -> Shore? {
   Shore.all[try position_of(word, Shore.all.map(shore => shore.name))]
 }
 
+pub fn parse_role(line: Str) -> Role? {
+  Role.all[try position_of(line.lower_ascii().trim(), Role.all.map(role => role.name))]
+}
+
 fn parse_monkey(words: [Str]) -> Command? {
   if words is ["silent" | "silence" | "s"] | ["stay", "silent"] { return :show([]) }
 

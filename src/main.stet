@@ -1,29 +1,46 @@
 // The Monkey's Missing Heart: a persuasion duel, played a line at a time.
 import cli
 import io
+import ./commands
+import ./crossing { Role }
 import ./rulebook
 import ./session { Session }
 
 // A persuasion duel between a monkey and a crocodile.
 data Options {
+  role: Role?,  // the role to play. You're asked if it's left out
   seed: Int?,   // deal the same cards as another game with this seed
   rules: Bool,  // print the rules, and don't play
 }
 
-Options is cli.Cli { seed as "--seed N" }
+Options is cli.Cli { role as "--as", seed as "--seed N" }
 
 fn print_lines(text: Str) {
   for line in text.lines() { Console.print(line) }
 }
 
+// The end of the input counts as quitting.
+fn read_line(edit input: io.Reader) -> Text {
+  line = input.read_line() else return "quit"
+  line.utf8_lossy()
+}
+
+// Returns none if the player leaves without choosing.
+fn ask_role(edit input: io.Reader) -> Role? {
+  loop {
+    Console.print("Will you be the monkey or the crocodile? (monkey, crocodile, quit)")
+    line = read_line(edit input)
+    if commands.parse_role(line) is some(role) { return role }
+    if commands.parse(line, :monkey) == :quit { return none }
+  }
+}
+
 fn play(options: Options) {
   var input = io.stdin()
-  var session = Session.new(options.seed else Random.below(1_000_000_000))
-  print_lines(session.opening())
-  while not session.is_over {
-    line = input.read_line() else "quit".bytes
-    print_lines(session.respond(line.utf8_lossy()))
-  }
+  role = options.role else ask_role(edit input) else return
+  var session = Session.new(role, options.seed else Random.below(1_000_000_000))
+  print_lines(session.open())
+  while not session.is_over { print_lines(session.respond(read_line(edit input))) }
 }
 
 fn main() -> u8 {

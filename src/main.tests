@@ -12,9 +12,18 @@ test "the rules are published" with scenarios {
 test "the game ends politely when its input does, even after bytes that aren't text"
     with scenarios {
   with_game(() => {
-    result = run_command("--seed 3", input: [0xff, 0xfe, '\n'])
+    result = run_command("--as monkey --seed 3", input: [0xff, 0xfe, '\n'])
     expect result.exit_code == 0
     expect result.stdout.contains("I didn't follow that.")
     expect result.stdout.contains("You leave the river.\n")
+  })
+}
+
+test "with no role given, it asks until it gets one" with scenarios {
+  with_game(() => {
+    chosen = run_command("--seed 3", input: "\nfox\nCroc\n").stdout
+    expect chosen.count("Will you be the monkey or the crocodile?") == 3
+    expect chosen.contains("says the monkey on your back")
+    expect run_command("", input: each("", "quit\nmonkey\n")).stdout.count("Your turn") == 0
   })
 }

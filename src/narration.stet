@@ -3,7 +3,7 @@ import unicode
 import ./cards { Card, Place, Topic }
 import ./deal { Deal }
 import ./odds { Clue }
-import ./river { Move, Position, Shore, View, strokes_to_shore }
+import ./river { BadMove, Move, Position, Shore, View, strokes_to_shore }
 
 table question(topic: Topic) -> Str {
   :pulse  => "Give me your wrist, little one. What would I feel?"
@@ -27,6 +27,25 @@ pub fn her_move(move: Move, view: View) -> Text {
     :ask(topic) => "She pays a pearl. \"{question(topic)}\"\n"
     :swim(_) => "She swims {arrival(view.position)}.\n"
   }
+}
+
+pub fn your_move(move: Move, view: View) -> Text {
+  match move {
+    :ask(topic) => "You pay a pearl. \"{question(topic)}\"\n"
+    :swim(_) => "You swim {arrival(view.position)}.\n"
+  }
+}
+
+pub table refusal(reason: BadMove) -> Str {
+  :ashore        => "You've landed already."
+  :already_shown => "He has shown you that card. Keep your pearl."
+  :already_asked => "You've asked that, and he's said all he will. Keep your pearl."
+  :too_late      => "There's no time for that. You must reach a shore before dark."
+}
+
+pub fn his_cards(shown: [Card]) -> Text {
+  if shown.is_empty() { return "He says nothing.\n" }
+  shown.map(card => "He shows you: {card.text()}.\n").join("")
 }
 
 pub fn your_cards(shown: [Card]) -> Text {
@@ -87,6 +106,30 @@ pub fn monkey_prompt(deal: Deal, view: View) -> Text {
   }
 
   "Your turn: show ({unshown.map(topic => topic.name).join(", ")}) or stay silent?\n"
+}
+
+pub fn crocodile_board(view: View, pearls_paid: Int) -> Text {
+  var rows: List<List<Text>> = [["", "what you know", "worth"]]
+  for topic in Topic.all {
+    clue = view.clue(topic)
+    known: Text = match clue {
+      :shown(lean) => Card { topic, lean }.text()
+      :silent(:unheard | :calm) => "(silent)"
+      :silent(:afraid) => "(silent, though afraid)"
+      :silent(:asked) => "(silent, though asked)"
+    }
+
+    rows.push([topic.name, known, worth(topic, clue)])
+  }
+
+  "\n{river(view, pearls_paid)}\n{indented_table(rows, [:left, :left, :right])}\n"
+}
+
+pub fn crocodile_prompt(view: View) -> Text {
+  topics = Topic.all.filter(topic => view.refusal(:ask(topic)) is none).map(topic => topic.name)
+  shores = Shore.all.filter(shore => view.refusal(:swim(shore)) is none).map(shore => shore.name)
+  asking = if topics.is_empty() { "" } else { "ask ({topics.join(", ")}) or " }
+  "Your turn: {asking}swim ({shores.join(", ")})?\n"
 }
 
 pub table ending(heart: Place, shore: Shore) -> Str {

@@ -80,6 +80,8 @@ pub const commands: Str = """
   COMMANDS
   show TOPIC...  as the monkey, show your cards on these topics
   silent         as the monkey, show nothing
+  ask TOPIC      as the crocodile, pay to ask about a topic
+  swim SHORE     as the crocodile, swim a stroke toward the den or the tree
   look           see the river and the cards again
   cards          see the card frequencies
   model          see the model of silence
@@ -87,6 +89,7 @@ pub const commands: Str = """
   quit           leave the game
 
   The topics are pulse, branch, gaze and parrot. You may drop the verb and
-  shorten a name, so "pu g" shows two cards. "s" is short for silent.
+  shorten a name, so "pu g" shows two cards, and "t" swims for the tree.
+  "s" is short for silent.
 
   """

@@ -3,37 +3,54 @@ import random
 import ./cards { Card, Topic }
 import ./commands
 import ./crocodile
-import ./crossing { Crossing }
+import ./crossing { Crossing, Role }
 import ./deal { Deal }
+import ./monkey
 import ./narration
+import ./river { Move }
 import ./rulebook
 
-pub type Session { crossing: Crossing, pub readonly is_over: Bool = false }
+pub type Session { role: Role, crossing: Crossing, pub readonly is_over: Bool = false }
 
-pub fn Session.new(seed: Int) -> Session {
+pub fn Session.new(role: Role, seed: Int) -> Session {
   var rng = random.new(seed)
-  Session { crossing: Crossing.new(Deal.roll(edit rng)) }
+  Session { role, crossing: Crossing.new(Deal.roll(edit rng)) }
 }
 
-pub fn Session.opening(self) -> Text {
-  narration.secret(@crossing.deal.heart) + @board() + @prompt()
+// Call this once, before the first `respond`.
+pub fn Session.open(edit self) -> Text {
+  scene = match @role {
+    :monkey => narration.secret(@crossing.deal.heart)
+    :crocodile =>
+      "\"My heart? I left it in the tree!\" says the monkey on your back.\n" + @computer_shows()
+  }
+
+  scene + @board() + @prompt()
 }
 
 fn Session.board(self) -> Text {
-  narration.monkey_board(@crossing.deal, @crossing.view, @crossing.pearls_paid)
+  match @role {
+    :monkey => narration.monkey_board(@crossing.deal, @crossing.view, @crossing.pearls_paid)
+    :crocodile => narration.crocodile_board(@crossing.view, @crossing.pearls_paid)
+  }
 }
 
 fn Session.prompt(self) -> Text {
   if @is_over { return "" }
-  narration.monkey_prompt(@crossing.deal, @crossing.view)
+
+  match @role {
+    :monkey => narration.monkey_prompt(@crossing.deal, @crossing.view)
+    :crocodile => narration.crocodile_prompt(@crossing.view)
+  }
 }
 
 pub fn Session.respond(edit self, line: Str) -> Text {
   require not @is_over
 
-  reply: Text = match commands.parse(line, :monkey) {
-    none | some(:move(_)) => "I didn't follow that. Type help for the commands.\n"
+  reply: Text = match commands.parse(line, @role) {
+    none => "I didn't follow that. Type help for the commands.\n"
     some(:show(topics)) => @show(topics)
+    some(:move(move)) => @move(move)
     some(:next) => ""
     some(:look) => @board()
     some(:cards) => "\n{rulebook.card_frequencies()}\n"
@@ -62,6 +79,21 @@ fn Session.show(edit self, topics: [Topic]) -> Text {
   move = crocodile.choose(@crossing.view)
   @crossing.move(move) catch _ { panic("the computer makes only legal moves") }
   "\n" + narration.your_cards(shown) + narration.her_move(move, @crossing.view) + @finish_round()
+}
+
+fn Session.move(edit self, move: Move) -> Text {
+  if @crossing.view.refusal(move) is some(reason) { return "{narration.refusal(reason)}\n" }
+
+  @crossing.move(move) catch _ { panic("it's her turn, and the move is legal") }
+  var story = "\n" + narration.your_move(move, @crossing.view)
+  if @crossing.turn == :monkey { story += @computer_shows() }
+  story + @finish_round()
+}
+
+fn Session.computer_shows(edit self) -> Text {
+  shown = monkey.choose(@crossing.deal, @crossing.view)
+  @crossing.show(shown) catch _ { panic("the computer shows only unshown cards that it holds") }
+  narration.his_cards(shown)
 }
 
 // Sets out the next turn, or tells how the crossing ended.

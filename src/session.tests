@@ -1,10 +1,15 @@
+import ./river
+
 // He holds "No beat at his wrist" and "Polly has her doubts".
 const mixed = Deal { heart: :chest, draws: [:strong_tree, none, none, :mild_chest], nerves: [0; 4] }
 
-fn session_with(deal: Deal) -> Session { Session { crossing: Crossing.new(deal) } }
+fn session_with(role: Role, deal: Deal) -> Session {
+  Session { role, crossing: Crossing.new(deal) }
+}
 
 test "the monkey is told his secret and his hand" {
-  expect session_with(mixed).opening() == """
+  var session = session_with(:monkey, mixed)
+  expect session.open() == """
     Your heart is in your chest. She must not work that out.
 
       DEN |~~~.~~~~~=@=~~~~~.~~~| TREE   5 moves till dark, 0 pearls paid
@@ -21,7 +26,7 @@ test "the monkey is told his secret and his hand" {
 }
 
 test "a true card can carry a false story" {
-  var session = session_with(mixed)
+  var session = session_with(:monkey, mixed)
   expect session.respond("show pulse").contains("You show her: No beat at his wrist.\n")
   var last = ""
   while not session.is_over { last = session.respond("silent") }
@@ -29,7 +34,7 @@ test "a true card can carry a false story" {
 }
 
 test "a line that's refused doesn't use up his turn" {
-  var session = session_with(mixed)
+  var session = session_with(:monkey, mixed)
   _ = session.respond("show parrot")
   before = copy session.crossing.steps
   expect session.respond("show pulse gaze").starts_with("You hold no gaze card")
@@ -37,4 +42,83 @@ test "a line that's refused doesn't use up his turn" {
   expect session.respond("dance").starts_with("I didn't follow that.")
   expect session.respond("") == "Your turn: show (pulse) or stay silent?\n"
   expect session.crossing.steps == before
+}
+
+test "the crocodile sees what he shows when she asks" {
+  var session = session_with(:crocodile, Deal { ..mixed, nerves: [5; 4] })
+  expect session.open().contains("He says nothing.\n")
+  _ = session.respond("ask gaze")
+  expect session.respond("ask parrot") == """
+
+    You pay a pearl. "That parrot sees everything. What does she say?"
+    He shows you: Polly has her doubts.
+
+      DEN |~~~.~~~~~=@=~~~~~.~~~| TREE   3 moves till dark, 2 pearls paid
+
+              what you know           worth
+      pulse   (silent)                x0.94
+      branch  (silent)                x0.94
+      gaze    (silent, though asked)  x0.59
+      parrot  Polly has her doubts    x0.75
+
+    Your turn: ask (pulse, branch) or swim (den, tree)?
+
+    """
+}
+
+test "a question that's refused costs nothing" {
+  var session = session_with(:crocodile, Deal { ..mixed, nerves: [9; 4] })
+  _ = session.open()
+  expect session.respond("ask pulse").starts_with("He has shown you that card.")
+  _ = session.respond("ask gaze")
+  expect session.respond("ask gaze").starts_with("You've asked that")
+  _ = session.respond("ask branch")
+  expect session.respond("den").ends_with("Your turn: ask (parrot) or swim (den)?\n")
+  expect session.respond("tree").starts_with("There's no time for that.")
+  expect session.crossing.pearls_paid == 2
+}
+
+table Line | text: Str {
+  pulse    | "pulse"
+  branch   | "branch"
+  gaze     | "gaze"
+  parrot   | "parrot"
+  den      | "den"
+  tree     | "tree"
+  silent   | "silent"
+  look     | "look"
+  rules    | "rules"
+  enter    | ""
+  junk     | "xyzzy"
+}
+
+// All that's printed before the crossing ends, and the view at that point.
+fn transcript(role: Role, deal: Deal, lines: [Line]) -> (Text, river.View) {
+  var session = session_with(role, deal)
+  var printed = session.open()
+  for line in lines {
+    reply = session.respond(line.text)
+    if session.crossing.turn is none { break }
+    printed += reply
+  }
+
+  (printed, session.crossing.view)
+}
+
+test "a player who is the crocodile reads the same words, whatever the heart and the hidden cards" (
+  deal: Deal,
+  other: Deal,
+  lines: List<Line>,
+) {
+  (printed, view) = transcript(:crocodile, deal, lines)
+
+  // Move the heart, and swap each card that stayed hidden for one that he's too timid to show.
+  var twin = Deal { ..deal, heart: if deal.heart is :tree { :chest } else { :tree } }
+  for at, clue in view.clues {
+    if clue is :shown(_) { continue }
+    twin.draws[at] = other.draws[at]
+    twin.nerves[at] = 0
+  }
+
+  expect transcript(:crocodile, twin, lines).0 == printed
 }
