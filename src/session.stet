@@ -5,6 +5,7 @@ import ./commands
 import ./crocodile
 import ./crossing { Crossing, Role }
 import ./deal { Deal }
+import ./debrief
 import ./monkey
 import ./narration
 import ./river { Move }
@@ -100,5 +101,5 @@ fn Session.computer_shows(edit self) -> Text {
 fn Session.finish_round(edit self) -> Text {
   shore = @crossing.view.shore() else return @board()
   @is_over = true
-  "{narration.ending(@crossing.deal.heart, shore)}\n"
+  "{narration.ending(@crossing.deal.heart, shore)}\n\n{debrief.text(@crossing)}"
 }

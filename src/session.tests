@@ -31,6 +31,7 @@ test "a true card can carry a false story" {
   var last = ""
   while not session.is_over { last = session.respond("silent") }
   expect last.contains("Who keeps his heart in a tree?")
+  expect last.contains("The computer's odds on the tree")
 }
 
 test "a line that's refused doesn't use up his turn" {
@@ -121,4 +122,12 @@ test "a player who is the crocodile reads the same words, whatever the heart and
   }
 
   expect transcript(:crocodile, twin, lines).0 == printed
+}
+
+test "neither player sees the computer's odds in mid-river" (
+  role: Role,
+  deal: Deal,
+  lines: List<Line>,
+) {
+  expect not transcript(role, deal, lines).0.contains("%")
 }
