@@ -4,16 +4,19 @@ import io
 import ./commands
 import ./crossing { Role }
 import ./rulebook
-import ./session { Session }
+import ./session { Length, Session }
 
 // A persuasion duel between a monkey and a crocodile.
 data Options {
-  role: Role?,  // the role to play. You're asked if it's left out
-  seed: Int?,   // deal the same cards as another game with this seed
-  rules: Bool,  // print the rules, and don't play
+  role: Role?,            // the role to play. You're asked if it's left out
+  crossings: Length = 5,  // the number of crossings in the match
+  seed: Int?,             // deal the same cards as another game with this seed
+  rules: Bool,            // print the rules, and don't play
 }
 
-Options is cli.Cli { role as "--as", seed as "--seed N" }
+Options is cli.Cli {
+  role as "--as", crossings as "--crossings N", seed as "--seed N"
+}
 
 fn print_lines(text: Str) {
   for line in text.lines() { Console.print(line) }
@@ -38,7 +41,8 @@ fn ask_role(edit input: io.Reader) -> Role? {
 fn play(options: Options) {
   var input = io.stdin()
   role = options.role else ask_role(edit input) else return
-  var session = Session.new(role, options.seed else Random.below(1_000_000_000))
+  seed = options.seed else Random.below(1_000_000_000)
+  var session = Session.new(role, seed, options.crossings)
   print_lines(session.open())
   while not session.is_over { print_lines(session.respond(read_line(edit input))) }
 }

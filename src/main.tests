@@ -27,3 +27,22 @@ test "with no role given, it asks until it gets one" with scenarios {
     expect run_command("", input: each("", "quit\nmonkey\n")).stdout.count("Your turn") == 0
   })
 }
+
+test "a seed gives the same match again, and another seed gives another" with scenarios {
+  with_game(() => {
+    input = "silent\n\n".repeat(25)
+    first = run_command("--as monkey --seed 7", input: input)
+    expect first.stdout.count("Pearls: ") == 5
+    expect run_command("--as monkey --seed 7", input: input) == first
+    expect run_command("--as monkey --seed 8", input: input).stdout.replace("--seed 8", "--seed 7")
+      != first.stdout
+  })
+}
+
+test "a bad option is refused" with scenarios {
+  with_game(() => {
+    result = run_command(each("--crossings 0", "--as fox", "--seed x"))
+    expect result.exit_code == 2
+    expect result.stdout == ""
+  })
+}

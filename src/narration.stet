@@ -53,6 +53,8 @@ pub fn your_cards(shown: [Card]) -> Text {
   shown.map(card => "You show her: {card.text()}.\n").join("")
 }
 
+pub const boast: Str = "\"My heart? I left it in the tree!\" says the monkey on your back.\n"
+
 pub fn secret(heart: Place) -> Text {
   match heart {
     :tree => "Your heart really is in the tree. Now to make her believe it.\n"

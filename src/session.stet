@@ -10,24 +10,44 @@ import ./monkey
 import ./narration
 import ./river { Move }
 import ./rulebook
+import ./scoring { Score }
 
-pub type Session { role: Role, crossing: Crossing, pub readonly is_over: Bool = false }
+pub type Length = Int where it >= 1, "must be at least 1"
 
-pub fn Session.new(role: Role, seed: Int) -> Session {
-  var rng = random.new(seed)
-  Session { role, crossing: Crossing.new(Deal.roll(edit rng)) }
+pub type Session {
+  role: Role,
+  seed: Int,
+  length: Length,
+  // The crossing that's under way or has just ended, and its number, from 1.
+  crossing: Crossing,
+  number: Int = 1,
+  total: Score = Score {},
+  pub readonly is_over: Bool = false,
+}
+
+// A deal depends only on the seed and the crossing's number, and not on how anyone has played.
+fn new_crossing(seed: Int, number: Int) -> Crossing {
+  var rng = random.stream(seed, number)
+  Crossing.new(Deal.roll(edit rng))
+}
+
+pub fn Session.new(role: Role, seed: Int, length: Length) -> Session {
+  Session { role, seed, length, crossing: new_crossing(seed, 1) }
 }
 
 // Call this once, before the first `respond`.
-pub fn Session.open(edit self) -> Text {
+pub fn Session.open(edit self) -> Text { @set_out() + @prompt() }
+
+fn Session.set_out(edit self) -> Text {
   scene = match @role {
     :monkey => narration.secret(@crossing.deal.heart)
-    :crocodile =>
-      "\"My heart? I left it in the tree!\" says the monkey on your back.\n" + @computer_shows()
+    :crocodile => narration.boast + @computer_shows()
   }
 
-  scene + @board() + @prompt()
+  "\n=== Crossing {@number} of {@length} ===\n{scene}{@board()}"
 }
+
+fn Session.is_ashore(self) -> Bool { @crossing.turn is none }
 
 fn Session.board(self) -> Text {
   match @role {
@@ -38,6 +58,7 @@ fn Session.board(self) -> Text {
 
 fn Session.prompt(self) -> Text {
   if @is_over { return "" }
+  if @is_ashore() { return "Press Enter for the next crossing.\n" }
 
   match @role {
     :monkey => narration.monkey_prompt(@crossing.deal, @crossing.view)
@@ -50,17 +71,18 @@ pub fn Session.respond(edit self, line: Str) -> Text {
 
   reply: Text = match commands.parse(line, @role) {
     none => "I didn't follow that. Type help for the commands.\n"
+    some(:show(_) | :move(_)) if @is_ashore() => "That crossing is over.\n"
     some(:show(topics)) => @show(topics)
     some(:move(move)) => @move(move)
-    some(:next) => ""
-    some(:look) => @board()
+    some(:next) => if @is_ashore() { @next_crossing() } else { "" }
+    some(:look) => if @crossing.turn is none { "\n{debrief.text(@crossing)}\n" } else { @board() }
     some(:cards) => "\n{rulebook.card_frequencies()}\n"
     some(:model) => "\n{rulebook.model_of_silence()}\n"
     some(:rules) => "\n{rulebook.text()}\n"
     some(:help) => "\n{rulebook.commands}\n"
     some(:quit) => {
       @is_over = true
-      "You leave the river.\n"
+      "You leave the river.\n" + @replay_hint()
     }
   }
 
@@ -97,9 +119,24 @@ fn Session.computer_shows(edit self) -> Text {
   narration.his_cards(shown)
 }
 
-// Sets out the next turn, or tells how the crossing ended.
+// Shows the board for the next turn, or tells how the crossing ended.
 fn Session.finish_round(edit self) -> Text {
   shore = @crossing.view.shore() else return @board()
-  @is_over = true
-  "{narration.ending(@crossing.deal.heart, shore)}\n\n{debrief.text(@crossing)}"
+  score = scoring.of_crossing(@crossing, @role)
+  @total = @total.plus(score)
+  @is_over = @number == @length
+
+  var story = "{narration.ending(@crossing.deal.heart, shore)}\n\n{debrief.text(@crossing)}\n"
+  story += scoring.report(score, @total)
+  if @is_over { story += "\n" + scoring.verdict(@total) + @replay_hint() }
+  story
 }
+
+fn Session.next_crossing(edit self) -> Text {
+  @number += 1
+  @crossing = new_crossing(@seed, @number)
+  @set_out()
+}
+
+// The seed gives away every deal, so it's only told at the end.
+fn Session.replay_hint(self) -> Text { "To play these deals again, use --seed {@seed}\n" }

@@ -4,12 +4,14 @@ import ./river
 const mixed = Deal { heart: :chest, draws: [:strong_tree, none, none, :mild_chest], nerves: [0; 4] }
 
 fn session_with(role: Role, deal: Deal) -> Session {
-  Session { role, crossing: Crossing.new(deal) }
+  Session { role, seed: 0, length: 1, crossing: Crossing.new(deal) }
 }
 
 test "the monkey is told his secret and his hand" {
   var session = session_with(:monkey, mixed)
   expect session.open() == """
+
+    === Crossing 1 of 1 ===
     Your heart is in your chest. She must not work that out.
 
       DEN |~~~.~~~~~=@=~~~~~.~~~| TREE   5 moves till dark, 0 pearls paid
@@ -130,4 +132,64 @@ test "neither player sees the computer's odds in mid-river" (
   lines: List<Line>,
 ) {
   expect not transcript(role, deal, lines).0.contains("%")
+}
+
+test "a match waits between crossings, adds up the pearls, and ends with a verdict" {
+  var session = Session { ..session_with(:crocodile, mixed), length: 2 }
+  _ = session.open()
+  _ = session.respond("den")
+  expect session.respond("den").ends_with("""
+    Pearls: you 40, the computer in your place 38. In all: 40 to 38.
+    Press Enter for the next crossing.
+
+    """)
+  expect session.respond("den").starts_with("That crossing is over.")
+  expect session.respond("look").contains("The computer's odds on the tree")
+  expect session.total == Score { player: 40, computer: 38 }
+
+  expect session.respond("").contains("=== Crossing 2 of 2 ===")
+  _ = session.respond("tree")
+  ending = session.respond("tree")
+  expect session.is_over
+  expect session.total.player == if session.crossing.deal.heart is :tree { 80 } else { 40 }
+  expect ending.ends_with(
+    scoring.verdict(session.total) + "To play these deals again, use --seed 0\n"
+  )
+}
+
+test "whatever is typed, the game answers in whole lines that fit the screen" (
+  role: Role,
+  seed: Int,
+  lines: List<Line>,
+) {
+  var session = Session.new(role, seed, 3)
+  var printed = session.open()
+  for line in lines {
+    if session.is_over { break }
+    reply = session.respond(line.text)
+    expect reply.ends_with("\n")
+    printed += reply
+  }
+
+  expect printed.lines().all(line => line.size < 80)
+}
+
+test "a crocodile who takes the computer's advice draws the match" (seed: Int) {
+  var session = Session.new(:crocodile, seed, 3)
+  _ = session.open()
+  while not session.is_over {
+    line: Text = if session.is_ashore() {
+      ""
+    } else {
+      match crocodile.choose(session.crossing.view) {
+        :ask(topic) => "ask {topic.name}"
+        :swim(shore) => "swim {shore.name}"
+      }
+    }
+
+    _ = session.respond(line)
+  }
+
+  expect session.number == 3
+  expect session.total.player == session.total.computer
 }

@@ -1,0 +1,50 @@
+// The two roles win pearls at different rates, so a player is measured against the computer in the
+// same role, with the same deals.
+import ./crocodile
+import ./crossing { Crossing, Role }
+import ./deal { Deal }
+import ./monkey
+
+pub data Score { player: Int = 0, computer: Int = 0 }
+
+pub fn Score.plus(self, other: Score) -> Score {
+  Score { player: @player + other.player, computer: @computer + other.computer }
+}
+
+fn self_play(deal: Deal) -> Crossing {
+  var crossing = Crossing.new(deal)
+  while crossing.turn is some(role) {
+    {
+      match role {
+        :monkey => crossing.show(monkey.choose(deal, crossing.view))
+        :crocodile => crossing.move(crocodile.choose(crossing.view))
+      }
+    } catch _ {
+      panic("the computer keeps to the rules")
+    }
+  }
+
+  crossing
+}
+
+pub fn of_crossing(crossing: Crossing, role: Role) -> Score {
+  require crossing.turn is none
+
+  Score {
+    player: crossing.score(role) else panic("they've landed"),
+    computer: self_play(crossing.deal).score(role) else panic("self-play ends ashore"),
+  }
+}
+
+pub fn report(latest: Score, total: Score) -> Text {
+  "Pearls: you {latest.player}, the computer in your place {latest.computer}."
+    + " In all: {total.player} to {total.computer}.\n"
+}
+
+pub fn verdict(total: Score) -> Text {
+  lead = total.player - total.computer
+  margin = lead.abs().with_noun("pearl", "pearls")
+  if lead > 0 { return "You beat the computer by {margin}.\n" }
+  if lead < 0 { return "The computer beats you by {margin}.\n" }
+  "You draw with the computer.\n"
+}
