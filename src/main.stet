@@ -31,7 +31,7 @@ fn read_line(edit input: io.Reader) -> Text {
 // Returns none if the player leaves without choosing.
 fn ask_role(edit input: io.Reader) -> Role? {
   loop {
-    Console.print("Will you be the monkey or the crocodile? (monkey, crocodile, quit)")
+    Console.print("\nWill you be the monkey or the crocodile? (monkey, crocodile, quit)")
     line = read_line(edit input)
     if commands.parse_role(line) is some(role) { return role }
     if commands.parse(line, :monkey) == :quit { return none }
@@ -39,6 +39,7 @@ fn ask_role(edit input: io.Reader) -> Role? {
 }
 
 fn play(options: Options) {
+  print_lines(rulebook.introduction())
   var input = io.stdin()
   role = options.role else ask_role(edit input) else return
   seed = options.seed else Random.below(1_000_000_000)

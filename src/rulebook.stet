@@ -2,9 +2,41 @@
 import unicode
 import ./cards { Card, Lean, Topic, pile_size }
 import ./odds
+import ./river { daylight, escape_prize, question_price, right_shore_prize, strokes_to_shore }
 import ./silence { Pressure, chances, still_hidden }
 
-pub fn text() -> Text { [card_frequencies(), model_of_silence()].join("\n") }
+pub fn text() -> Text {
+  [introduction(), the_river(), card_frequencies(), model_of_silence(), commands].join("\n")
+}
+
+pub fn introduction() -> Text {
+  """
+    THE MONKEY'S MISSING HEART
+    In midstream, the crocodile tells the monkey on her back that she wants his
+    heart. He says that he left it in the tree. In truth its place is rolled in
+    secret, tree or chest at even odds, and he draws evidence that tends to match.
+
+    The monkey shows any cards that he holds, or stays silent. He wins {escape_prize} pearls
+    if she takes him to the tree, and keeps whatever she paid him on the way.
+
+    The crocodile pays {question_price} pearl to ask a question, or swims a stroke. She wins {right_shore_prize}
+    for the right shore: her den if his heart is in his chest, or else the tree.
+
+    Win more than the computer would in your place. Type help or rules in play.
+
+    """
+}
+
+fn the_river() -> Text {
+  """
+    THE RIVER
+    The monkey goes first, and has a turn after each of her moves until they land.
+    Each shore is {strokes_to_shore} strokes from midstream. She has {daylight} moves before dark, and
+    can't make one that leaves no time to land. She may ask about each topic once.
+    He needn't answer, and may show any of his cards on any turn.
+
+    """
+}
 
 pub fn card_frequencies() -> Text {
   var rows: List<List<Text>> = [["topic", "card", "points to", "tree", "chest", "worth"]]

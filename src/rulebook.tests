@@ -14,3 +14,9 @@ test "the model of silence is published, with what silence is worth" {
   expect has_row(model_of_silence(), "mild chest 10/10 10/10 3/10")
   expect has_row(model_of_silence(), "gaze x0.95 x0.90 x0.59")
 }
+
+test "the stakes and the river are published" {
+  expect text().contains("He wins 5 pearls")
+  expect text().contains("pays 1 pearl to ask a question, or swims a stroke. She wins 40")
+  expect text().contains("Each shore is 2 strokes from midstream. She has 5 moves")
+}
