@@ -6,6 +6,7 @@ import ./crocodile
 import ./crossing { Crossing, Role }
 import ./deal { Deal }
 import ./debrief
+import ./hindsight
 import ./monkey
 import ./narration
 import ./river { Move }
@@ -127,6 +128,7 @@ fn Session.finish_round(edit self) -> Text {
   @is_over = @number == @length
 
   var story = "{narration.ending(@crossing.deal.heart, shore)}\n\n{debrief.text(@crossing)}\n"
+  if @role is :monkey { story += hindsight.advice(@crossing.deal, score.player) }
   story += scoring.report(score, @total)
   if @is_over { story += "\n" + scoring.verdict(@total) + @replay_hint() }
   story

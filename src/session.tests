@@ -193,3 +193,15 @@ test "a crocodile who takes the computer's advice draws the match" (seed: Int) {
   expect session.number == 3
   expect session.total.player == session.total.computer
 }
+
+test "a monkey who types out the advice wins what it promised" {
+  var session = session_with(:monkey, mixed), ending = ""
+  while not session.is_over { ending = session.respond("silent") }
+  lines = ending.lines()
+  at = lines.find("That hand could have won 7 pearls, with these turns:") else panic("no advice")
+
+  var again = session_with(:monkey, mixed), printed = ""
+  for turn in lines[at + 1].split(',') { printed += again.respond(turn) }
+  expect again.total.player == 7
+  expect printed.contains("No monkey could have won more with that hand.")
+}
