@@ -62,6 +62,20 @@ pub fn secret(heart: Place) -> Text {
   }
 }
 
+// Whether the farther shore can still be reached.
+fn warning(view: View) -> Text {
+  if view.position == 0 { return "" }
+
+  far: Shore = if view.position < 0 { :tree } else { :den }
+  spare = view.moves_left - view.strokes_to(far)
+  if spare < 0 { return "  It's too late to turn back for the {far.name}.\n" }
+  if spare == 0 {
+    return "  The next move is the last chance to turn back for the {far.name}.\n"
+  }
+
+  ""
+}
+
 fn river(view: View, pearls_paid: Int) -> Text {
   var water = ""
   for position in 1 - strokes_to_shore..strokes_to_shore {
@@ -70,6 +84,7 @@ fn river(view: View, pearls_paid: Int) -> Text {
 
   moves = view.moves_left.with_noun("move", "moves")
   "  DEN |{water}| TREE   {moves} till dark, {pearls_paid.with_noun("pearl", "pearls")} paid\n"
+    + warning(view)
 }
 
 fn worth(topic: Topic, clue: Clue) -> Text { odds.of_clue(topic, clue).factor() }

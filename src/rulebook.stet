@@ -17,11 +17,12 @@ pub fn introduction() -> Text {
     secret, tree or chest at even odds, and he draws evidence that tends to match.
 
     The monkey shows any cards that he holds, or stays silent. He wins {escape_prize} pearls
-    if she takes him to the tree, and keeps whatever she paid him on the way.
+    if she takes him to the tree, and then keeps whatever she paid him on the way.
 
     The crocodile pays {question_price} pearl to ask a question, or swims a stroke. She wins {right_shore_prize}
     for the right shore: her den if his heart is in his chest, or else the tree.
 
+    Evidence multiplies the odds on the tree: x3.00 favors it, and x0.60 the chest.
     Win more than the computer would in your place. Type help or rules in play.
 
     """

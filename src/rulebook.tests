@@ -20,3 +20,5 @@ test "the stakes and the river are published" {
   expect text().contains("pays 1 pearl to ask a question, or swims a stroke. She wins 40")
   expect text().contains("Each shore is 2 strokes from midstream. She has 5 moves")
 }
+
+test "the rules fit the screen" { expect text().lines().all(line => line.size < 80) }

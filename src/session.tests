@@ -205,3 +205,16 @@ test "a monkey who types out the advice wins what it promised" {
   expect again.total.player == 7
   expect printed.contains("No monkey could have won more with that hand.")
 }
+
+test "there's a warning before a shore goes out of reach, and after" {
+  var session = session_with(:crocodile, mixed)
+  _ = session.open()
+  expect not session.respond("den").contains("turn back")
+  expect session.respond("ask gaze").contains("last chance to turn back for the tree.")
+  expect session.respond("ask branch").contains("too late to turn back for the tree.")
+
+  session = session_with(:crocodile, mixed)
+  _ = session.open()
+  _ = session.respond("ask gaze")
+  expect session.respond("tree").contains("last chance to turn back for the den.")
+}
