@@ -218,3 +218,24 @@ test "there's a warning before a shore goes out of reach, and after" {
   _ = session.respond("ask gaze")
   expect session.respond("tree").contains("last chance to turn back for the den.")
 }
+
+test "the computer's crocodile plays the same, whatever the heart and the hidden cards" (
+  deal: Deal,
+  other: Deal,
+  shows: [Bool; 4],
+) {
+  // The twin shares only the cards that he shows.
+  var twin = other, opening = "silent"
+  shown = deal.hand().filter(card => shows[Int(card.topic)])
+  for card in shown { twin.draws[Int(card.topic)] = card.lean }
+  if not shown.is_empty() { opening = shown.map(card => card.topic.name).join(" ") }
+
+  steps = [deal, twin].map(dealt => {
+    var session = session_with(:monkey, dealt)
+    _ = session.respond(opening)
+    while not session.is_over { _ = session.respond("silent") }
+    session.crossing.steps
+  })
+
+  expect steps[0] == steps[1]
+}

@@ -1,6 +1,30 @@
 #!/bin/sh
-# Runs the built program, $PROGRAM, in an empty folder.
+# Plays the built program, $PROGRAM, in an empty folder.
 set -e
 
 "$PROGRAM" --rules > out
 grep -q 'No beat at his wrist' out
+
+# A long match in each role runs to its verdict. Lines that don't apply are refused and skipped.
+yes "$(printf 'pulse\ngaze\nsilent\nnext')" | "$PROGRAM" --as monkey --seed 1 --crossings 100 > out
+test "$(grep -c '^Pearls: ' out)" = 100
+tail -n 2 out | grep -Eq 'beat|draw'
+
+yes "$(printf 'pulse\nden\nnext')" | "$PROGRAM" --as crocodile --seed 1 --crossings 100 > out
+test "$(grep -c '^Pearls: ' out)" = 100
+tail -n 2 out | grep -Eq 'beat|draw'
+
+# A huge line is only a line that it doesn't follow.
+head -c 10000000 /dev/zero | "$PROGRAM" --as monkey > out
+grep -q "I didn't follow that" out
+
+# Through a pipe, the prompt arrives before the game waits for its answer.
+mkfifo answers screen
+timeout 20 "$PROGRAM" --as crocodile < answers > screen &
+exec 3> answers 4< screen
+while read -r line <&4; do
+  case $line in "Your turn:"*) break ;; esac
+done
+echo quit >&3
+grep -q 'You leave the river' <&4
+wait $!
