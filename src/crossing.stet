@@ -53,6 +53,17 @@ pub fn Crossing.show(edit self, shown: [Card]) {
     @view == (old @view).after_showing(shown) and @turn == :crocodile
   }
 
+  // The cards that he chose go on the table, and the ones that he didn't stay off it.
+  claim if succeeds {
+    every card in shown { @view.clue(card.topic) == :shown(card.lean) }
+  }
+
+  claim every topic: Topic {
+    if (old @view).clue(topic) is :silent(_) and shown.all(card => card.topic != topic) {
+      @view.clue(topic) is :silent(_)
+    }
+  }
+
   // A card that's shown stays shown.
   claim every topic: Topic {
     if (old @view).clue(topic) is :shown(_) { @view.clue(topic) == (old @view).clue(topic) }

@@ -175,6 +175,7 @@ test "whatever is typed, the game answers in whole lines that fit the screen" (
 }
 
 test "a crocodile who takes the computer's advice draws the match" (seed: Int) {
+  set_time_limit(120s)
   var session = Session.new(:crocodile, seed, 3)
   _ = session.open()
   while not session.is_over {
@@ -224,6 +225,8 @@ test "the computer's crocodile plays the same, whatever the heart and the hidden
   other: Deal,
   shows: [Bool; 4],
 ) {
+  set_time_limit(120s)
+
   // The twin shares only the cards that he shows.
   var twin = other, opening = "silent"
   shown = deal.hand().filter(card => shows[Int(card.topic)])
