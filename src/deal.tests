@@ -1,16 +1,11 @@
 import random
+import ./statistics { are_independent, is_plausible }
 
 test "each pile holds just the published number of each card" {
   card = Card { topic: each(Topic.all), lean: each(Lean.all) }
   heart = each(Place.all)
   pile = List.filled_by(pile_size, depth => draw_at(card.topic, heart, depth))
   expect pile.count(draw => draw == card.lean) == card.copies(heart)
-}
-
-// Whether a count is within four standard deviations of what this chance would give.
-fn is_plausible(count: Int, tries: Int, chance: F64) -> Bool {
-  expected = F64(tries) * chance
-  (F64(count) - expected).abs() <= 4.0 * (expected * (1.0 - chance)).sqrt()
 }
 
 fn many_deals() -> List<Deal> {
@@ -40,6 +35,21 @@ test "nerves are rolled evenly" {
   for at in 0..4 {
     for nerve in 0..10 {
       expect is_plausible(deals.count(deal => deal.nerves[at] == nerve), deals.size, 0.1)
+    }
+  }
+}
+
+// Her odds multiply the topics together, and take a silence to hang only on the card.
+test "once the heart is placed, no draw or nerve says anything about another" {
+  heart = each(Place.all)
+  rolls = many_deals().filter(deal => deal.heart == heart).map(deal => {
+    deal.draws.map(draw => draw.map(lean => Int(lean)) else 4)
+      + deal.nerves.map(nerve => Int(nerve))
+  })
+
+  for second in 0..8 {
+    for first in 0..second {
+      expect are_independent(rolls.map(roll => (roll[first], roll[second])))
     }
   }
 }

@@ -1,4 +1,5 @@
 import ./river
+import ./statistics { are_independent, is_plausible }
 
 // He holds "No beat at his wrist" and "Polly has her doubts".
 const mixed = Deal { heart: :chest, draws: [:strong_tree, none, none, :mild_chest], nerves: [0; 4] }
@@ -241,4 +242,55 @@ test "the computer's crocodile plays the same, whatever the heart and the hidden
   })
 
   expect steps[0] == steps[1]
+}
+
+// The deals of a match, without playing them.
+fn deals_of(seed: Int, length: Length) -> List<Deal> {
+  var session = Session.new(:monkey, seed, length)
+  var deals: List<Deal> = [session.crossing.deal]
+  for _ in 1..length {
+    _ = session.next_crossing()
+    deals.push(session.crossing.deal)
+  }
+
+  deals
+}
+
+test "no deal comes round again, in the same match or in one with a nearby seed" {
+  deals = [-1, 0, 1, 2, 1 << 32].flat_map(seed => deals_of(seed, 40))
+  expect Set.of(deals).size == 200
+}
+
+// The heart, the draws and the nerves, as small numbers.
+fn secrets_of(deal: Deal) -> List<Int> {
+  [Int(deal.heart)]
+    + deal.draws.map(draw => draw.map(lean => Int(lean)) else 4)
+    + deal.nerves.map(nerve => Int(nerve))
+}
+
+test "every crossing rolls the heart evenly, and its secrets say nothing of a later one's" {
+  matches = List.filled_by(2000, seed => deals_of(seed, 5).map(deal => secrets_of(deal)))
+  for later in 0..5 {
+    expect is_plausible(matches.count(secrets => secrets[later][0] == 0), matches.size, 0.5)
+    for earlier in 0..later {
+      for at in 0..9 {
+        expect are_independent(matches.map(secrets => (secrets[earlier][at], secrets[later][at])))
+      }
+    }
+  }
+}
+
+test "the deals go by the seed, and not by the role, the match's length or the play" {
+  (role, line) = each((Role.monkey, "silent"), (Role.crocodile, "den"), (Role.crocodile, "tree"))
+  var session = Session.new(role, 11, 3), played = List<Deal>()
+  _ = session.open()
+  loop {
+    _ = session.respond(if session.number == 2 { "gaze" } else { "look" })
+    while not session.is_ashore() { _ = session.respond(line) }
+    played.push(session.crossing.deal)
+    if session.is_over { break }
+    _ = session.respond("")
+  }
+
+  expect played == deals_of(11, 5)[..3]
 }
