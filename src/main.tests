@@ -39,6 +39,58 @@ test "a seed gives the same match again, and another seed gives another" with sc
   })
 }
 
+// The seed that a game's last line gives away.
+fn seed_told(stdout: Str) -> Int {
+  last = stdout.lines().last() else panic("nothing was printed")
+  last.strip_prefix("To play these deals again, use --seed ")?.to_int()
+    else panic("no seed was told")
+}
+
+// Plays three crossings in either role, and looks everything up before, during and after each.
+const curious_play = "look\nrules\nhelp\nxyzzy\nask gaze\nsilent\nden\nden\n\n".repeat(12)
+
+test "the seed is told on the last line, and nowhere before it" with scenarios {
+  with_game(() => {
+    options = "--as {each("monkey", "crocodile")} --crossings 3{each("", " --seed 735192846")}"
+    result = run_command(options, input: curious_play)
+    expect result.stdout.count("Pearls: ") == 3
+    expect result.stdout.count("{seed_told(result.stdout)}") == 1
+    expect result.stdout.count("seed") == 1
+    expect result.stderr == ""
+  })
+}
+
+test "each game without --seed gets a seed of its own" with scenarios {
+  with_game(() => {
+    seeds = List.filled_by(20, _ => seed_told(run_command("--as crocodile").stdout))
+    expect Set.of(seeds).size == 20
+  })
+}
+
+test "the seed that's told plays the same match again" with scenarios {
+  with_game(() => {
+    options = "--as crocodile --crossings 3"
+    first = run_command(options + each("", " --seed -4"), input: curious_play)
+    expect run_command("{options} --seed {seed_told(first.stdout)}", input: curious_play) == first
+  })
+}
+
+test "a match that's left has no verdict, and quitting is the same as ending the input"
+    with scenarios {
+  with_game(() => {
+    options = "--as crocodile --seed 11"
+    played = each("", "den\n", "den\nden\n", "den\nden\n\n")
+    left = run_command(options, input: played)
+    expect left.exit_code == 0
+    expect left.stdout.ends_with(
+      "\nYou leave the river.\nTo play these deals again, use --seed 11\n"
+    )
+    expect not left.stdout.contains("beat the computer") and not left.stdout.contains("beats you")
+    expect not left.stdout.contains("You draw")
+    expect run_command(options, input: played + "quit\nlook\n") == left
+  })
+}
+
 test "a bad option is refused" with scenarios {
   with_game(() => {
     result = run_command(each("--crossings 0", "--as fox", "--seed x"))

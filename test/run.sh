@@ -14,6 +14,10 @@ yes "$(printf 'pulse\nden\nnext')" | "$PROGRAM" --as crocodile --seed 1 --crossi
 test "$(grep -c '^Pearls: ' out)" = 100
 tail -n 2 out | grep -Eq 'beat|draw'
 
+# With no --seed, each run deals from a new one, even when the runs start in the same second.
+for _ in 1 2 3 4 5; do "$PROGRAM" --as crocodile < /dev/null | tail -n 1; done > out
+test "$(sort -u out | grep -c -e '--seed')" = 5
+
 # A huge line is only a line that it doesn't follow.
 head -c 10000000 /dev/zero | "$PROGRAM" --as monkey > out
 grep -q "I didn't follow that" out
