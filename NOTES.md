@@ -29,6 +29,9 @@ SPEC.md is a short brief, so these were decided here. The owner may want them ot
 - She can't ask about a topic whose card is shown. Her score can be negative.
 - A line with any mistake in it is refused whole. An empty line is never taken for silence.
 - The end of the input is the same as `quit`, and exits with 0. A match that's left has no verdict.
-- The deals depend only on the seed, which is printed when the game ends and not before.
+- The deals depend only on the seed, which is printed when the game ends and not before. No
+  crossing's deal says anything about another's.
+- Without `--seed`, each game draws a new seed of up to 19 digits. With nine digits, a search could
+  find it from four crossings' endings, and so give away the fifth.
 - After a crossing, a player who is the monkey is told the most that his hand could have won.
 - Percentages and worths are rounded only for printing.

@@ -42,7 +42,9 @@ fn play(options: Options) {
   print_lines(rulebook.introduction())
   var input = io.stdin()
   role = options.role else ask_role(edit input) else return
-  seed = options.seed else Random.below(1_000_000_000)
+
+  // Each ending reveals about nine bits of the seed, so a short one could be found in mid-match.
+  seed = options.seed else Random.below(Int.max_value())
   var session = Session.new(role, seed, options.crossings)
   print_lines(session.open())
   while not session.is_over { print_lines(session.respond(read_line(edit input))) }

@@ -60,10 +60,11 @@ test "the seed is told on the last line, and nowhere before it" with scenarios {
   })
 }
 
-test "each game without --seed gets a seed of its own" with scenarios {
+test "each game without --seed gets a seed of its own, from too many to search" with scenarios {
   with_game(() => {
     seeds = List.filled_by(20, _ => seed_told(run_command("--as crocodile").stdout))
     expect Set.of(seeds).size == 20
+    expect seeds.any(seed => seed > 1 << 62)
   })
 }
 
