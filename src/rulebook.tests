@@ -1,6 +1,9 @@
-fn has_row(table_text: Str, cells: Str) -> Bool {
-  table_text.lines().any(line => line.words().list().join(" ") == cells)
+// The lines of a table, with one space between words.
+fn rows_of(table_text: Str) -> List<Text> {
+  table_text.lines().map(line => line.words().list().join(" "))
 }
+
+fn has_row(table_text: Str, cells: Str) -> Bool { rows_of(table_text).has(cells) }
 
 test "each card is published with its frequencies and its worth" {
   expect has_row(card_frequencies(), "pulse No beat at his wrist strong tree 6 2 x3.00")
@@ -13,6 +16,80 @@ test "the model of silence is published, with what silence is worth" {
   expect has_row(model_of_silence(), "strong tree 8/10 6/10 1/10")
   expect has_row(model_of_silence(), "mild chest 10/10 10/10 3/10")
   expect has_row(model_of_silence(), "gaze x0.95 x0.90 x0.59")
+}
+
+// The rows of the whole rulebook from this heading to the next empty line.
+fn rows_under(heading: Str) -> List<Text> {
+  rows = rows_of(text())
+  expect rows.count(row => row == heading) == 1
+  start = rows.find(heading) else panic("it's there once")
+  below = rows[start + 1..]
+  copy below[..below.find("") else panic("an empty line follows each table")]
+}
+
+fn multiplier(tree: Int, chest: Int) -> Text { "x{(F64(tree) / F64(chest)).to_fixed(2)}" }
+
+test "every row of the cards' table has the numbers that the game deals by" {
+  var expected = List<Text>()
+  for topic in Topic.all {
+    var tree_left = 20, chest_left = 20
+    for lean in Lean.all {
+      card = Card { topic, lean }
+      (tree, chest) = (card.copies(:tree), card.copies(:chest))
+      points_to = lean.name.replace("_", " ")
+      expected.push(
+        "{topic.name} {card.text()} {points_to} {tree} {chest} {multiplier(tree, chest)}"
+      )
+      tree_left -= tree
+      chest_left -= chest
+    }
+
+    expected.push("{topic.name} (a blank) {tree_left} {chest_left} -")
+  }
+
+  expect rows_under("topic card points to tree chest worth") == expected
+  expect text().contains("from a pile of 20.")
+}
+
+test "every row of the model of silence has the chances that the game plays by" {
+  expect rows_under("still hidden calm afraid asked") == Lean.all.map(lean => {
+    tenths = [Pressure.calm, :afraid, :asked].map(pressure => "{still_hidden(lean, pressure)}/10")
+    "{lean.name.replace("_", " ")} {tenths.join(" ")}"
+  })
+}
+
+// A number in a row, counting back from its end. "8/10" is read as 8.
+fn number_in(row: Str, from_end: Int) -> Int {
+  words = row.words().list()
+  words[words.size - from_end].trim_suffix("/10").to_int() else panic("that cell isn't a number")
+}
+
+test "a reader can work out every silence's worth from the other two tables" {
+  piles = rows_under("topic card points to tree chest worth")
+  hidden = rows_under("still hidden calm afraid asked")
+  var expected = List<Text>()
+  for at, topic in Topic.all {
+    var row = Text(topic.name)
+    for column in [3, 2, 1] {
+      var tree = 0, chest = 0
+      for draw, pile_row in piles[5 * at..5 * at + 5] {
+        tenths = if pile_row.contains("(a blank)") { 10 } else { number_in(hidden[draw], column) }
+        tree += number_in(pile_row, 3) * tenths
+        chest += number_in(pile_row, 2) * tenths
+      }
+
+      row += " " + multiplier(tree, chest)
+    }
+
+    expected.push(row)
+  }
+
+  expect rows_under("silence on calm afraid asked") == expected
+}
+
+test "no two cards read the same, so a shown card can be looked up" {
+  names = Topic.all.flat_map(topic => Lean.all.map(lean => Card { topic, lean }.text()))
+  expect Set.of(names).size == 16
 }
 
 test "the stakes and the river are published" {

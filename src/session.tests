@@ -28,6 +28,15 @@ test "the monkey is told his secret and his hand" {
     """
 }
 
+test "the published tables can be looked up in play" {
+  var session = session_with(each(Role.all), mixed)
+  _ = session.open()
+  prompt = session.prompt()
+  expect session.respond("cards") == "\n{rulebook.card_frequencies()}\n{prompt}"
+  expect session.respond("model") == "\n{rulebook.model_of_silence()}\n{prompt}"
+  expect session.respond("rules") == "\n{rulebook.text()}\n{prompt}"
+}
+
 test "a true card can carry a false story" {
   var session = session_with(:monkey, mixed)
   expect session.respond("show pulse").contains("You show her: No beat at his wrist.\n")
