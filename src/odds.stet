@@ -1,4 +1,6 @@
 // Bayes' rule, in whole numbers, so that nothing is rounded until it's printed.
+part odds_proof
+
 import ./cards { Card, Lean, Place, Topic, pile_size }
 import ./silence { Pressure, chances, still_hidden }
 
@@ -36,12 +38,23 @@ pub fn of_clue(topic: Topic, clue: Clue) -> Odds {
 
 // Each topic is drawn apart from the others, so their ways multiply.
 fn all_ways(clues: Clues, place: Place) -> Int {
+  claim result == weight_of_every_hand(clues, place) by {
+    topics_multiply(clues, place)
+    prove ways(:pulse, clues[0], place) == topic_weight(0, clues, place)
+    prove ways(:branch, clues[1], place) == topic_weight(1, clues, place)
+    prove ways(:gaze, clues[2], place) == topic_weight(2, clues, place)
+    prove ways(:parrot, clues[3], place) == topic_weight(3, clues, place)
+  }
+
   ways(:pulse, clues[0], place) * ways(:branch, clues[1], place) * ways(:gaze, clues[2], place)
     * ways(:parrot, clues[3], place)
 }
 
 // The heart is as likely to be in either place, so only the clues tip the odds.
 pub fn of_clues(clues: Clues) -> Odds {
+  claim result.tree == weight_of_every_hand(clues, :tree)
+  claim result.chest == weight_of_every_hand(clues, :chest)
+
   // No way of playing makes her certain, or leaves her without odds.
   claim result.tree >= 1 and result.chest >= 1
 
@@ -50,6 +63,10 @@ pub fn of_clues(clues: Clues) -> Odds {
 
 // The chance that the heart is in the tree, to the nearest percent.
 pub fn Odds.percent(self) -> Int {
+  claim if @tree >= 1 and @chest >= 1 {
+    (2 * result - 1) * (@tree + @chest) <= 200 * @tree < (2 * result + 1) * (@tree + @chest)
+  }
+
   total = @tree + @chest
   (200 * @tree + total) / (2 * total)
 }
@@ -68,6 +85,26 @@ spec fn explains(topic: Topic, draw: Lean?, clue: Clue, place: Place) -> Int {
     (some(lean), :silent(pressure)) =>
       Card { topic, lean }.copies(place) * still_hidden(lean, pressure)
   }
+}
+
+// Bayes' rule the long way: adds up how well each of the 625 hands explains all of the clues.
+pub spec fn weight_of_every_hand(clues: Clues, place: Place) -> Int {
+  weight_of_hands_from(0, 1, clues, place)
+}
+
+// Tries each draw on each topic from `at` on. The draws before it explain their clues by `so_far`.
+spec fn weight_of_hands_from(at: Int, so_far: Int, clues: Clues, place: Place) -> Int {
+  decreases 4 - at
+
+  if not 0 <= at < 4 { return so_far }
+  draws.sum(draw => {
+    weight_of_hands_from(
+      at + 1,
+      so_far * explains(Topic.all[at], draw, clues[at], place),
+      clues,
+      place,
+    )
+  })
 }
 
 spec fn favors_tree_less(a: Odds, b: Odds) -> Bool { a.tree * b.chest < b.tree * a.chest }

@@ -42,7 +42,13 @@ pub fn View.start() -> View {
 
 pub fn View.clue(self, topic: Topic) -> Clue { @clues[Int(topic)] }
 
-pub fn View.odds(self) -> Odds { odds.of_clues(@clues) }
+// The odds that she acts on.
+pub fn View.odds(self) -> Odds {
+  claim result.tree == odds.weight_of_every_hand(@clues, :tree)
+  claim result.chest == odds.weight_of_every_hand(@clues, :chest)
+
+  odds.of_clues(@clues)
+}
 
 pub fn View.strokes_to(self, shore: Shore) -> Int { strokes_to_shore - @position * shore.stroke }
 
