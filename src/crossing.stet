@@ -2,6 +2,7 @@
 import ./cards { Card, Topic }
 import ./deal { Deal }
 import ./river { Move, View, daylight, escape_prize, question_price, right_shore_prize }
+import ./silence { Pressure }
 
 pub type Role = monkey | crocodile
 
@@ -26,6 +27,16 @@ pub type Crossing {
   // A crossing is over just when they're ashore.
   claim (@turn is none) == (@view.shore() is not none)
   claim 0 <= @pearls_paid <= (daylight - @view.moves_left) * question_price
+  // A silence is counted at the hardest that he has been pressed on its topic.
+  claim every topic: Topic {
+    if @view.clue(topic) is :silent(pressure) { pressure == hardest_pressed(@steps, topic) }
+  }
+  // The view has them where her strokes have brought them, with the question that she just asked.
+  claim @view.position == strokes_toward_tree(@steps)
+  claim every topic: Topic {
+    (@view.question == topic) == ends_with_question(@steps, topic)
+  }
+  claim if @turn == :crocodile { @view.question is none }
 
 pub type BadShow = not_held | already_shown
 pub type OutOfTurn {}
@@ -33,6 +44,7 @@ pub type OutOfTurn {}
 pub fn Crossing.new(deal: Deal) -> Crossing {
   // Every crossing looks the same at the start.
   claim result.view == View.start() and result.pearls_paid == 0
+  claim result.deal == deal and result.turn == :monkey and result.steps.is_empty()
 
   Crossing { deal, view: View.start(), turn: :monkey, pearls_paid: 0, steps: [] }
 }
@@ -69,6 +81,10 @@ pub fn Crossing.show(edit self, shown: [Card]) {
     if (old @view).clue(topic) is :shown(_) { @view.clue(topic) == (old @view).clue(topic) }
   }
 
+  claim if succeeds {
+    @steps == old @steps + [Step { action: :show(copy shown), view: @view }]
+  }
+
   claim @deal == old @deal and @pearls_paid == old @pearls_paid
   claim @view.moves_left == old @view.moves_left
   claim if fails { identical(self, old self) }
@@ -87,6 +103,12 @@ pub fn Crossing.move(edit self, move: Move) {
   // Neither a refusal nor a move tells her anything about the deal.
   claim succeeds == (old @turn == :crocodile and (old @view).refusal(move) is none)
   claim if succeeds { @view == (old @view).after_move(move) }
+  claim if succeeds {
+    @steps == old @steps + [Step { action: :move(move), view: @view }]
+  }
+
+  // He has a turn after each of her moves until they land.
+  claim if succeeds { @turn != :crocodile }
 
   // She pays for a question, and for nothing else.
   claim @pearls_paid
@@ -111,4 +133,31 @@ pub fn Crossing.score(self, role: Role) -> Int? {
     :crocodile =>
       (if shore.right_for == @deal.heart { right_shore_prize } else { 0 }) - @pearls_paid
   }
+}
+
+// The model of silence as it's published, worked out from what the players did and not from the
+// views.
+spec fn hardest_pressed(steps: [Step], topic: Topic) -> Pressure {
+  if any at, step in steps {
+    step.action is :show(_) and ends_with_question(steps[..at], topic)
+  } {
+    return :asked
+  }
+
+  if any at, step in steps {
+    step.action is :show(_) and strokes_toward_tree(steps[..at]) < 0
+  } {
+    return :afraid
+  }
+
+  if any step in steps { step.action is :show(_) } { :calm } else { :unheard }
+}
+
+spec fn ends_with_question(steps: [Step], topic: Topic) -> Bool {
+  steps.last() is some(step) and step.action == :move(:ask(topic))
+}
+
+spec fn strokes_toward_tree(steps: [Step]) -> Int {
+  steps.count(step => step.action == :move(:swim(:tree)))
+    - steps.count(step => step.action == :move(:swim(:den)))
 }
