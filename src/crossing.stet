@@ -27,6 +27,13 @@ pub type Crossing {
   // A crossing is over just when they're ashore.
   claim (@turn is none) == (@view.shore() is not none)
   claim 0 <= @pearls_paid <= (daylight - @view.moves_left) * question_price
+  // She has paid once for each question, and never twice about one topic.
+  claim @pearls_paid == question_price * @steps.count(step => step.action is :move(:ask(_)))
+  claim every topic: Topic {
+    times_asked(@steps, topic) <= if is_open(@view, topic) { 0 } else { 1 }
+  }
+  // Only her moves use up daylight.
+  claim @view.moves_left == daylight - @steps.count(step => step.action is :move(_))
   // A silence is counted at the hardest that he has been pressed on its topic.
   claim every topic: Topic {
     if @view.clue(topic) is :silent(pressure) { pressure == hardest_pressed(@steps, topic) }
@@ -110,6 +117,9 @@ pub fn Crossing.move(edit self, move: Move) {
   // He has a turn after each of her moves until they land.
   claim if succeeds { @turn != :crocodile }
 
+  // She never pays to ask about a card that she has seen.
+  claim if succeeds and move is :ask(topic) { @view.clue(topic) is :silent(_) }
+
   // She pays for a question, and for nothing else.
   claim @pearls_paid
     == old @pearls_paid + if succeeds and move is :ask(_) { question_price } else { 0 }
@@ -127,6 +137,18 @@ pub fn Crossing.move(edit self, move: Move) {
 
 // The pearls that a player has won, once they're ashore.
 pub fn Crossing.score(self, role: Role) -> Int? {
+  claim (result is none) == (@turn is not none)
+
+  // He wins by reaching the tree, and she wins by choosing the shore that goes with the heart.
+  claim if result is some(pearls) {
+    at_tree = strokes_toward_tree(@steps) > 0
+    match role {
+      :monkey => pearls == if at_tree { escape_prize + @pearls_paid } else { 0 }
+      :crocodile => pearls + @pearls_paid
+        == if at_tree == (@deal.heart is :tree) { right_shore_prize } else { 0 }
+    }
+  }
+
   shore = try @view.shore()
   match role {
     :monkey => if shore == :tree { escape_prize + @pearls_paid } else { 0 }
@@ -160,4 +182,13 @@ spec fn ends_with_question(steps: [Step], topic: Topic) -> Bool {
 spec fn strokes_toward_tree(steps: [Step]) -> Int {
   steps.count(step => step.action == :move(:swim(:tree)))
     - steps.count(step => step.action == :move(:swim(:den)))
+}
+
+spec fn times_asked(steps: [Step], topic: Topic) -> Int {
+  steps.count(step => step.action == :move(:ask(topic)))
+}
+
+// Whether a question on this topic could still tell her anything.
+spec fn is_open(view: View, topic: Topic) -> Bool {
+  view.question != topic and view.clue(topic) is :silent(:unheard | :calm | :afraid)
 }
