@@ -2,7 +2,7 @@
 import ./cards { Card, Lean }
 import ./deal { Deal, Nerve }
 import ./river { View }
-import ./silence { Pressure, still_hidden }
+import ./silence { Pressure, chances, still_hidden }
 
 // One roll serves for the whole crossing, so the chance that a card is hidden depends only on the
 // hardest that he's been pressed, and not on how many turns he has had.
@@ -10,12 +10,31 @@ fn blurts(lean: Lean, nerve: Nerve, pressure: Pressure) -> Bool {
   nerve >= still_hidden(lean, pressure)
 }
 
+// Of the nerves that he can roll, just the published number keep a card hidden.
+claim every lean: Lean, pressure: Pressure {
+  range_list(0, chances).count(nerve => not blurts(lean, nerve, pressure))
+    == still_hidden(lean, pressure)
+}
+
 pub fn choose(deal: Deal, view: View) -> List<Card> {
   // The referee never refuses him.
   claim result.all(card => deal.holds(card) and view.clue(card.topic) is :silent(_))
+
+  // He shows every card that his nerve can't hold back, and no other.
+  claim every card: Card {
+    result.has(card)
+      == (deal.holds(card)
+        and view.clue(card.topic) is :silent(_)
+        and blurts(card.lean, deal.nerves[Int(card.topic)], view.pressure(card.topic)))
+  }
 
   deal.hand().filter(card => {
     view.clue(card.topic) is :silent(_)
       and blurts(card.lean, deal.nerves[Int(card.topic)], view.pressure(card.topic))
   })
+}
+
+// He has no tell: with the same hand and nerves, he plays the same wherever his heart is.
+pub proof fn heart_is_ignored(deal: Deal, view: View) {
+  claim choose(Deal { ..deal, heart: :tree }, view) == choose(Deal { ..deal, heart: :chest }, view)
 }
