@@ -17,10 +17,14 @@ pub fn Deal.card_on(self, topic: Topic) -> Card? { Card { topic, lean: try @draw
 
 pub fn Deal.holds(self, card: Card) -> Bool { @draws[Int(card.topic)] == card.lean }
 
+pub fn Deal.cards_on(self, topics: [Topic]) -> List<Card> {
+  topics.filter_map(topic => @card_on(topic))
+}
+
 pub fn Deal.hand(self) -> List<Card> {
   claim every card: Card { result.has(card) == (@draws[Int(card.topic)] == card.lean) }
 
-  Topic.all.filter_map(topic => @card_on(topic))
+  @cards_on(Topic.all)
 }
 
 // The card at this depth in an unshuffled pile, which has its blanks at the bottom.

@@ -60,6 +60,27 @@ test "the seed is told on the last line, and nowhere before it" with scenarios {
   })
 }
 
+test "whatever the seed, the crocodile reads the same words in mid-river if he shows the same cards"
+    with scenarios {
+  with_game(() => {
+    var screens = Map<(Int, List<Text>), Text>()
+    for seed in 0..20 {
+      options = "--as crocodile --crossings 3 --seed {seed}"
+      stdout = run_command(options, input: "look\nden\nden\n\n".repeat(3)).stdout
+
+      // The introduction comes first, and then each crossing as far as its last stroke.
+      for number, part in stdout.split_text("=== Crossing").list() {
+        screen = Text(part.cut_text("You swim into the dark of the den").0)
+        shown = screen.lines().filter(line => line.starts_with("He s")).map(line => Text(line))
+        expect screens.get_or_insert((number, shown), screen) == screen
+      }
+    }
+
+    // Many of the 60 crossings had a twin to be compared with.
+    expect 4 < screens.size < 50
+  })
+}
+
 test "each game without --seed gets a seed of its own, from too many to search" with scenarios {
   with_game(() => {
     seeds = List.filled_by(20, _ => seed_told(run_command("--as crocodile").stdout))

@@ -1,6 +1,8 @@
 // A game as a conversation: a line comes in, and whole lines go out.
+part session_secrecy
+
 import random
-import ./cards { Card, Topic }
+import ./cards { Topic }
 import ./commands
 import ./crocodile
 import ./crossing { Crossing, Role }
@@ -90,15 +92,23 @@ pub fn Session.respond(edit self, line: Str) -> Text {
   reply + @prompt()
 }
 
-fn Session.show(edit self, topics: [Topic]) -> Text {
-  var shown = List<Card>()
+// Why the monkey can't show his cards on these topics, or none if he can.
+fn refusal_to_show(crossing: Crossing, topics: [Topic]) -> Text? {
   for topic in topics {
-    card = @crossing.deal.card_on(topic)
-      else return "You hold no {topic.name} card, and evidence can't be forged.\n"
-    if @crossing.view.clue(topic) is :shown(_) { return "She has seen your {topic.name} card.\n" }
-    shown.push(card)
+    if crossing.deal.card_on(topic) is none {
+      return "You hold no {topic.name} card, and evidence can't be forged.\n"
+    }
+
+    if crossing.view.clue(topic) is :shown(_) { return "She has seen your {topic.name} card.\n" }
   }
 
+  none
+}
+
+fn Session.show(edit self, topics: [Topic]) -> Text {
+  if refusal_to_show(@crossing, topics) is some(reason) { return reason }
+
+  shown = @crossing.deal.cards_on(topics)
   @crossing.show(shown) catch _ { panic("it's his turn, and he holds these unshown cards") }
   move = crocodile.choose(@crossing.view)
   @crossing.move(move) catch _ { panic("the computer makes only legal moves") }

@@ -1,0 +1,93 @@
+// Proofs that compare two games whose secrets differ. Nothing calls these functions. Each returns
+// true at once for games that it isn't about, so read its body to see what's proved.
+part of session
+
+import ./river { View }
+
+// Whether two games differ at most in their seeds, hearts, hidden cards and nerves.
+fn look_alike(one: Session, other: Session) -> Bool {
+  one.role == other.role
+    and one.length == other.length
+    and one.number == other.number
+    and one.total == other.total
+    and one.is_over == other.is_over
+    and one.crossing.view == other.crossing.view
+    and one.crossing.turn == other.crossing.turn
+    and one.crossing.pearls_paid == other.crossing.pearls_paid
+    and one.crossing.steps == other.crossing.steps
+}
+
+fn shows_the_same(one: Crossing, other: Crossing, view: View) -> Bool {
+  monkey.choose(one.deal, view) == monkey.choose(other.deal, view)
+}
+
+// A monkey is told his own deal. A crocodile is told only the first cards that he shows.
+fn start_alike(role: Role, one: Crossing, other: Crossing) -> Bool {
+  match role {
+    :monkey => one.deal == other.deal
+    :crocodile => shows_the_same(one, other, View.start())
+  }
+}
+
+// The first crossing's opening tells a player nothing more than that, whatever the seed.
+pub fn opening_keeps_secrets(role: Role, seed: Int, other_seed: Int, length: Length) -> Bool
+    fails nothing {
+  claim result
+
+  var one = Session.new(role, seed, length), other = Session.new(role, other_seed, length)
+  if not start_alike(role, one.crossing, other.crossing) { return true }
+
+  one.open() == other.open() and look_alike(one, other)
+}
+
+// Nor does the opening of a later one.
+pub fn next_opening_keeps_secrets(edit one: Session, edit other: Session, line: Str) -> Bool
+    fails nothing {
+  claim result
+
+  if one.is_over or not look_alike(one, other) or not asks_for_next(one, line) { return true }
+  next = one.number + 1
+  if not start_alike(one.role, new_crossing(one.seed, next), new_crossing(other.seed, next)) {
+    return true
+  }
+
+  one.respond(line) == other.respond(line) and look_alike(one, other)
+}
+
+fn asks_for_next(session: Session, line: Str) -> Bool {
+  session.is_ashore() and commands.parse(line, session.role) == :next
+}
+
+// No other reply depends on the seed, in either role, unless it ends the game.
+pub fn replies_keep_the_seed(edit one: Session, other_seed: Int, line: Str) -> Bool fails nothing {
+  claim result
+
+  if one.is_over or asks_for_next(one, line) { return true }
+
+  var other = Session { ..one, seed: other_seed }
+  is_same_reply = one.respond(line) == other.respond(line)
+  look_alike(one, other) and (is_same_reply or one.is_over)
+}
+
+// In mid-river, a player who is the crocodile learns nothing but the cards that he shows, whatever
+// she types, until she quits or makes the stroke that lands them.
+pub fn river_keeps_secrets(edit one: Session, edit other: Session, line: Str) -> Bool
+    fails nothing {
+  claim result
+
+  if one.role != :crocodile or one.is_over or one.is_ashore() or not look_alike(one, other) {
+    return true
+  }
+
+  if commands.parse(line, :crocodile) is some(:move(move))
+      and one.crossing.view.refusal(move) is none {
+    next = one.crossing.view.after_move(move)
+    if next.shore() is not none or not shows_the_same(one.crossing, other.crossing, next) {
+      return true
+    }
+  }
+
+  if commands.parse(line, :crocodile) == :quit { return true }
+
+  one.respond(line) == other.respond(line) and look_alike(one, other)
+}
