@@ -5,3 +5,6 @@ limits src/main.stet
   only src/main may use ports
   // The modules for the crocodile, her odds and the view are left off this list on purpose.
   only src/crossing, src/monkey, src/narration, src/debrief, src/hindsight, src/session may use src/deal.stet
+  // Her combined odds are for her own plans and for the ending, and not for the board.
+  only src/crocodile, src/debrief may use src/river.View.odds
+  only src/river, src/debrief may use src/odds.of_clues

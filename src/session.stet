@@ -3,7 +3,7 @@ part session_secrecy
 
 import random
 import ./cards { Topic }
-import ./commands
+import ./commands { Command }
 import ./crocodile
 import ./crossing { Crossing, Role }
 import ./deal { Deal }
@@ -11,7 +11,7 @@ import ./debrief
 import ./hindsight
 import ./monkey
 import ./narration
-import ./river { Move }
+import ./river { Move, View }
 import ./rulebook
 import ./scoring { Score }
 
@@ -35,6 +35,8 @@ fn new_crossing(seed: Int, number: Int) -> Crossing {
 }
 
 pub fn Session.new(role: Role, seed: Int, length: Length) -> Session {
+  claim result.number == 1 and result.crossing.deal == new_crossing(seed, 1).deal
+
   Session { role, seed, length, crossing: new_crossing(seed, 1) }
 }
 
@@ -71,6 +73,32 @@ fn Session.prompt(self) -> Text {
 
 pub fn Session.respond(edit self, line: Str) -> Text {
   require not @is_over
+  spec command = commands.parse(line, old @role)
+  spec before = old @crossing
+
+  // A deal lasts until its crossing is over, and the next one goes by the seed and its number.
+  claim @role == old @role and @seed == old @seed and @length == old @length
+  claim if @number == old @number {
+    @crossing.deal == before.deal
+  } else {
+    before.turn is none
+      and @number == old @number + 1
+      and @crossing.deal == new_crossing(@seed, @number).deal
+  }
+
+  // The game ends, and so tells its seed, only when it's left or its last crossing is over.
+  claim if @is_over { command == :quit or @is_finished() }
+
+  // A line that isn't a legal turn changes nothing, unless it leaves or moves on from an ending.
+  claim if not is_legal_turn(before, command)
+      and command != :quit
+      and not (before.turn is none and command == :next) {
+    identical(self, old self)
+  }
+
+  // A legal turn is played as it was typed, and silence is always one.
+  claim if is_legal_turn(before, command) { is_round(before, command, @crossing) }
+  claim if before.turn == :monkey and command == :show([]) { is_round(before, command, @crossing) }
 
   reply: Text = match commands.parse(line, @role) {
     none => "I didn't follow that. Type help for the commands.\n"
@@ -94,6 +122,8 @@ pub fn Session.respond(edit self, line: Str) -> Text {
 
 // Why the monkey can't show his cards on these topics, or none if he can.
 fn refusal_to_show(crossing: Crossing, topics: [Topic]) -> Text? {
+  claim (result is none) == can_show(crossing, topics)
+
   for topic in topics {
     if crossing.deal.card_on(topic) is none {
       return "You hold no {topic.name} card, and evidence can't be forged.\n"
@@ -106,6 +136,15 @@ fn refusal_to_show(crossing: Crossing, topics: [Topic]) -> Text? {
 }
 
 fn Session.show(edit self, topics: [Topic]) -> Text {
+  spec before = old @crossing
+  claim if can_show(before, topics) {
+    before.turn == :monkey and is_round(before, :show(copy topics), @crossing)
+  } else {
+    identical(self, old self)
+  }
+
+  claim if @is_over { old @is_over or @is_finished() }
+
   if refusal_to_show(@crossing, topics) is some(reason) { return reason }
 
   shown = @crossing.deal.cards_on(topics)
@@ -116,6 +155,15 @@ fn Session.show(edit self, topics: [Topic]) -> Text {
 }
 
 fn Session.move(edit self, move: Move) -> Text {
+  spec before = old @crossing
+  claim if before.view.refusal(move) is none {
+    before.turn == :crocodile and is_round(before, :move(move), @crossing)
+  } else {
+    identical(self, old self)
+  }
+
+  claim if @is_over { old @is_over or @is_finished() }
+
   if @crossing.view.refusal(move) is some(reason) { return "{narration.refusal(reason)}\n" }
 
   @crossing.move(move) catch _ { panic("it's her turn, and the move is legal") }
@@ -152,3 +200,37 @@ fn Session.next_crossing(edit self) -> Text {
 
 // The seed gives away every deal, so it's only told at the end.
 fn Session.replay_hint(self) -> Text { "To play these deals again, use --seed {@seed}\n" }
+
+spec fn Session.is_finished(self) -> Bool { @crossing.turn is none and @number == @length }
+
+spec fn can_show(crossing: Crossing, topics: [Topic]) -> Bool {
+  every topic in topics {
+    crossing.deal.card_on(topic) is not none and crossing.view.clue(topic) is :silent(_)
+  }
+}
+
+spec fn is_legal_turn(crossing: Crossing, command: Command?) -> Bool {
+  match command {
+    some(:show(topics)) => crossing.turn == :monkey and can_show(crossing, topics)
+    some(:move(move)) => crossing.turn == :crocodile and crossing.view.refusal(move) is none
+    else => false
+  }
+}
+
+// Whether all that has happened is the player's turn, and the computer's answer unless they've
+// landed. The computer's crocodile chooses hers from the view alone.
+spec fn is_round(before: Crossing, command: Command?, after: Crossing) -> Bool {
+  if not before.steps.is_prefix_of(after.steps) { return false }
+
+  match (command, after.steps[before.steps.size..]) {
+    (some(:show(topics)), [turn, answer]) => turn.action is :show(shown)
+      and shown == before.deal.cards_on(topics)
+      and turn.view.shore() is none
+      and answer.action == :move(crocodile.choose(turn.view))
+    (some(:move(move)), [turn, answer]) => turn.action == :move(move)
+      and answer.action is :show(shown)
+      and shown == monkey.choose(before.deal, turn.view)
+    (some(:move(move)), [turn]) => turn.action == :move(move) and after.turn is none
+    else => false
+  }
+}

@@ -2,8 +2,6 @@
 // true at once for games that it isn't about, so read its body to see what's proved.
 part of session
 
-import ./river { View }
-
 // Whether two games differ at most in their seeds, hearts, hidden cards and nerves.
 fn look_alike(one: Session, other: Session) -> Bool {
   one.role == other.role
