@@ -40,12 +40,18 @@ fn replies(view: View) -> List<Reply> {
 
 // The plans that are already worked out, since many orders of play lead to the same view.
 type Planner { plans: Map<View, Plan> = Map() }
+  claim every view, plan in @plans { view.refusal(plan.move) is none }
 
 fn Planner.best_plan(edit self, view: View) -> Plan {
+  claim view.refusal(result.move) is none
+  decreases (view.moves_left, 1)
+
   if @plans.get(view) is some(known) { return known }
 
   var best: Plan? = none
   for move in view.legal_moves() {
+    invariant if best is some(plan) { view.refusal(plan.move) is none }
+
     outlook = @outlook_of(view, move)
     if best is some(plan) and not outlook.beats(plan.outlook) { continue }
     best = Plan { move, outlook }
@@ -57,6 +63,8 @@ fn Planner.best_plan(edit self, view: View) -> Plan {
 }
 
 fn Planner.outlook_of(edit self, view: View, move: Move) -> Outlook {
+  decreases (view.moves_left, 0)
+
   odds = view.odds()
   ways = odds.tree + odds.chest
   var outlook = Outlook {
@@ -81,6 +89,10 @@ fn Planner.outlook_of(edit self, view: View, move: Move) -> Outlook {
 
 pub fn choose(view: View) -> Move {
   require view.shore() is none
+
+  // The referee never refuses her.
+  claim view.refusal(result) is none
+  claim terminates
 
   var planner = Planner {}
   planner.best_plan(view).move

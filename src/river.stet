@@ -85,6 +85,8 @@ claim every view: View {
 }
 
 pub fn View.legal_moves(self) -> List<Move> {
+  claim every move: Move { result.has(move) == (@refusal(move) is none) }
+
   moves = Shore.all.map(shore => Move.swim(shore)) + Topic.all.map(topic => Move.ask(topic))
   moves.filter(move => @refusal(move) is none)
 }

@@ -12,8 +12,15 @@ pub fn Score.plus(self, other: Score) -> Score {
 }
 
 fn self_play(deal: Deal) -> Crossing {
+  // The computer's own crossing always ends, and on a shore.
+  claim terminates
+  claim result.deal == deal and result.view.shore() is not none
+
   var crossing = Crossing.new(deal)
   while crossing.turn is some(role) {
+    invariant crossing.deal == deal
+    decreases 2 * crossing.view.moves_left + if crossing.turn == :monkey { 1 } else { 0 }
+
     {
       match role {
         :monkey => crossing.show(monkey.choose(deal, crossing.view))
