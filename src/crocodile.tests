@@ -1,4 +1,5 @@
 import random
+import ./cards { Place }
 import ./crossing { Crossing }
 import ./deal { Deal }
 import ./monkey
@@ -65,6 +66,82 @@ test "the replies that she plans for account for all of her odds" {
       expect replies(next).sum(reply => reply.weight * next.after_showing(reply.shown).odds().tree)
         == view.odds().tree
     }
+  }
+}
+
+// A plain model of her choice, in chances and averages. It shares the rules of the river and the
+// odds with the planner, and nothing else.
+data Average { pearls: F64, moves: F64 }
+
+type Model { best: Map<View, Average> = Map() }
+
+// Two averages that differ at all do so by at least 1 / (2 * 200^4), which is far more than this.
+const rounding_error = 1.0e-11
+
+// Each set of cards that he may show on his turn, with its chance if the heart is in that place.
+fn chances_of_showing(view: View, heart: Place) -> List<(List<Card>, F64)> {
+  var all: List<(List<Card>, F64)> = [([], 1.0)]
+  for topic in Topic.all {
+    :silent(earlier) = view.clue(topic) else continue
+    var quiet_so_far = 10 * topic.blanks(heart), quiet_now = quiet_so_far
+    var outcomes = List<(List<Card>, Int)>()
+    for lean in Lean.all {
+      card = Card { topic, lean }
+      was_hidden = card.copies(heart) * still_hidden(lean, earlier)
+      stays_hidden = card.copies(heart) * still_hidden(lean, view.pressure(topic))
+      quiet_so_far += was_hidden
+      quiet_now += stays_hidden
+      if stays_hidden < was_hidden { outcomes.push(([card], was_hidden - stays_hidden)) }
+    }
+
+    outcomes.push(([], quiet_now))
+    all = all.flat_map(((shown, chance)) => outcomes.map(((more, count)) => {
+      (shown + more, chance * F64(count) / F64(quiet_so_far))
+    }))
+  }
+
+  all
+}
+
+fn Model.average_after(edit self, view: View, move: Move) -> Average {
+  var average = Average { pearls: if move is :ask(_) { -1.0 } else { 0.0 }, moves: 1.0 }
+  (odds, next) = (view.odds(), view.after_move(move))
+  for heart in Place.all {
+    belief = F64(if heart is :tree { odds.tree } else { odds.chest }) / F64(odds.tree + odds.chest)
+    if next.shore() is some(shore) {
+      if (shore is :tree) == (heart is :tree) { average.pearls += 40.0 * belief }
+      continue
+    }
+
+    for (shown, chance) in chances_of_showing(next, heart) {
+      later = @best_average(next.after_showing(shown))
+      average.pearls += belief * chance * later.pearls
+      average.moves += belief * chance * later.moves
+    }
+  }
+
+  average
+}
+
+// The most pearls that she can average, and the fewest moves that it takes to.
+fn Model.best_average(edit self, view: View) -> Average {
+  if @best.get(view) is some(known) { return known }
+
+  averages = view.legal_moves().map(move => @average_after(view, move))
+  richest = averages.max_by(average => average.pearls) else panic("she has a move")
+  tied = averages.filter(average => average.pearls > richest.pearls - rounding_error)
+  quickest = tied.min_by(average => average.moves) else panic("the richest is among them")
+  @best[view] = quickest
+  quickest
+}
+
+test "in every view, her move wins the most pearls on average, and is the quickest that does" {
+  var planner = Planner {}, model = Model {}
+  for view in every_view() {
+    hers = model.average_after(view, planner.best_plan(view).move)
+    best = model.best_average(view)
+    expect (hers.pearls - best.pearls).abs() < rounding_error
+    expect (hers.moves - best.moves).abs() < rounding_error
   }
 }
 
