@@ -36,6 +36,30 @@ test "the secrets and the changing odds are laid out" {
     """
 }
 
+test "cards that are shown together move the odds one at a time" {
+  deal = Deal { heart: :tree, draws: [:strong_tree, :mild_tree, none, none], nerves: [0; 4] }
+  var crossing = Crossing.new(deal)
+  for shown in [deal.hand(), []] {
+    crossing.show(shown)
+    crossing.move(:swim(:tree))
+  }
+
+  // The cards make it 3 to 1 and then 4.5 to 1, and the silences multiply that by 0.95 and 0.94.
+  expect text(crossing) == """
+    The heart was in the tree, and he kept no card back.
+
+      The computer's odds on the tree        chest     |      tree
+      Before a word                     50%  ##########|..........
+      Shown: No beat at his wrist       75%  ##########|#####.....
+      Shown: A frayed string on a twig  82%  ##########|######....
+      Silent on gaze, parrot            80%  ##########|######....
+        she swims for the tree
+        she swims for the tree
+      (Had she seen every card)         82%  ##########|######....
+
+    """
+}
+
 test "at each of her moves, the chart's latest odds are the ones that she had" (
   deal: Deal,
   tries: List<Move>,

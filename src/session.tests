@@ -1,3 +1,4 @@
+import ./cards { Place }
 import ./river
 import ./statistics { are_independent, is_plausible }
 
@@ -44,6 +45,20 @@ test "a true card can carry a false story" {
   while not session.is_over { last = session.respond("silent") }
   expect last.contains("Who keeps his heart in a tree?")
   expect last.contains("The computer's odds on the tree")
+}
+
+test "each of the four endings tells the truth about the heart" {
+  (heart, shore, story, place) = each(
+    (Place.tree, "tree", "they part as friends", "the tree"),
+    (Place.tree, "den", "He was telling the truth", "the tree"),
+    (Place.chest, "tree", "Who keeps his heart in a tree?", "his chest"),
+    (Place.chest, "den", "She dines well", "his chest"),
+  )
+  var session = session_with(:crocodile, Deal { ..mixed, heart })
+  _ = session.open()
+  _ = session.respond(shore)
+  ending = session.respond(shore)
+  expect ending.contains(story) and ending.contains("The heart was in {place}. He kept back:")
 }
 
 test "a line that's refused doesn't use up his turn" {

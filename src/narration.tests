@@ -1,0 +1,120 @@
+import ./cards { Lean }
+import ./crossing { Crossing }
+import ./silence { Pressure, still_hidden }
+
+// The monkey shows the picked cards that he can, and then she tries a move.
+data Round { picks: [Bool; 4], move: Move }
+
+// The crossing as it stands before each turn.
+fn turns_of(deal: Deal, rounds: [Round]) -> List<Crossing> {
+  var crossing = Crossing.new(deal), turns = List<Crossing>()
+  for round in rounds {
+    if crossing.turn == :monkey {
+      turns.push(crossing)
+      crossing.show(deal.hand().filter(card => {
+        round.picks[Int(card.topic)] and crossing.view.clue(card.topic) is :silent(_)
+      }))
+    }
+
+    if crossing.turn is none { break }
+    turns.push(crossing)
+    crossing.move(round.move) catch _ {}
+  }
+
+  turns
+}
+
+// A board's last four rows, with one space between words.
+fn topic_rows(board: Str) -> List<Text> {
+  copy board.trim_end().lines().map(line => line.words().list().join(" ")).last_items(4)
+}
+
+fn multiplier(weigh: fn(Place) -> Int) -> Text {
+  "x{(F64(weigh(:tree)) / F64(weigh(:chest))).to_fixed(2)}"
+}
+
+fn card_worth(card: Card) -> Text { multiplier(heart => card.copies(heart)) }
+
+fn silence_worth(topic: Topic, pressure: Pressure) -> Text {
+  multiplier(heart => {
+    10 * topic.blanks(heart)
+      + Lean.all.sum(lean => Card { topic, lean }.copies(heart) * still_hidden(lean, pressure))
+  })
+}
+
+test "the crocodile's board has each shown card and each silence, at its published worth" (
+  deal: Deal,
+  rounds: List<Round>,
+) {
+  for crossing in turns_of(deal, rounds).filter(crossing => crossing.turn == :crocodile) {
+    expected = Topic.all.map(topic => match crossing.view.clue(topic) {
+      :shown(_) => {
+        card = deal.card_on(topic) else panic("no card is forged")
+        "{topic.name} {card.text()} {card_worth(card)}"
+      }
+      :silent(:calm) => "{topic.name} (silent) {silence_worth(topic, :calm)}"
+      :silent(pressure) =>
+        "{topic.name} (silent, though {pressure.name}) {silence_worth(topic, pressure)}"
+    })
+
+    expect topic_rows(crocodile_board(crossing.view, crossing.pearls_paid)) == expected
+  }
+}
+
+test "the monkey's board has his hand, and what she will count if he stays silent" (
+  deal: Deal,
+  rounds: List<Round>,
+) {
+  for crossing in turns_of(deal, rounds).filter(crossing => crossing.turn == :monkey) {
+    var silent = copy crossing
+    silent.show([])
+    expected = Topic.all.map(topic => {
+      held: Text = match deal.card_on(topic) {
+        some(card) => "{card.text()} {card_worth(card)}"
+        none => "(a blank) -"
+      }
+
+      if_silent: Text = match silent.view.clue(topic) {
+        :shown(_) => "- shown"
+        :silent(:calm) => silence_worth(topic, :calm)
+        :silent(pressure) => "{silence_worth(topic, pressure)} {pressure.name}"
+      }
+
+      "{topic.name} {held} {if_silent}"
+    })
+
+    expect topic_rows(monkey_board(deal, crossing.view, crossing.pearls_paid)) == expected
+  }
+}
+
+test "the river shows which shore they're beside" {
+  start = View.start()
+  expect river(start.after_move(:swim(:den)), 0)
+    == "  DEN |~~=@=~~~~~.~~~~~~.~~~| TREE   4 moves till dark, 0 pearls paid\n"
+  expect river(start.after_move(:swim(:tree)), 1)
+    == "  DEN |~~~.~~~~~~.~~~~~=@=~~| TREE   4 moves till dark, 1 pearl paid\n"
+}
+
+test "every card that's shown is told" {
+  shown = [Card { topic: :pulse, lean: :strong_tree }, Card { topic: :parrot, lean: :mild_chest }]
+  expect his_cards(shown)
+    == "He shows you: No beat at his wrist.\nHe shows you: Polly has her doubts.\n"
+  expect your_cards(shown)
+    == "You show her: No beat at his wrist.\nYou show her: Polly has her doubts.\n"
+}
+
+test "a question is told by its own topic" {
+  (topic, word) = each(
+    (Topic.pulse, "wrist"),
+    (Topic.branch, "branch"),
+    (Topic.gaze, "eyes"),
+    (Topic.parrot, "parrot"),
+  )
+  view = View.start().after_move(:ask(topic))
+  expect her_move(:ask(topic), view).contains(word) and your_move(:ask(topic), view).contains(word)
+}
+
+test "the monkey is told where his heart really is" {
+  expect secret(:tree).starts_with("Your heart really is in the tree.")
+  expect secret(:chest).starts_with("Your heart is in your chest.")
+}
