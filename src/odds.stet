@@ -38,13 +38,7 @@ pub fn of_clue(topic: Topic, clue: Clue) -> Odds {
 
 // Each topic is drawn apart from the others, so their ways multiply.
 fn all_ways(clues: Clues, place: Place) -> Int {
-  claim result == weight_of_every_hand(clues, place) by {
-    topics_multiply(clues, place)
-    prove ways(:pulse, clues[0], place) == topic_weight(0, clues, place)
-    prove ways(:branch, clues[1], place) == topic_weight(1, clues, place)
-    prove ways(:gaze, clues[2], place) == topic_weight(2, clues, place)
-    prove ways(:parrot, clues[3], place) == topic_weight(3, clues, place)
-  }
+  claim result == weight_of_every_hand(clues, place) by { topics_multiply(clues, place) }
 
   ways(:pulse, clues[0], place) * ways(:branch, clues[1], place) * ways(:gaze, clues[2], place)
     * ways(:parrot, clues[3], place)

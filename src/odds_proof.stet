@@ -7,13 +7,6 @@ proof fn topics_multiply(clues: Clues, place: Place) {
       * topic_weight(3, clues, place)
 
   hands_factor(0, 1, clues, place)
-  prove product_from(0, clues, place)
-      == topic_weight(0, clues, place) * (
-        topic_weight(1, clues, place)
-          * (topic_weight(2, clues, place) * topic_weight(3, clues, place))
-      ) by {
-    unfold product_from(0, clues, place) 5
-  }
 }
 
 spec fn topic_weight(at: Int, clues: Clues, place: Place) -> Int {

@@ -18,7 +18,6 @@ fn self_play(deal: Deal) -> Crossing {
 
   var crossing = Crossing.new(deal)
   while crossing.turn is some(role) {
-    invariant crossing.deal == deal
     decreases 2 * crossing.view.moves_left + if crossing.turn == :monkey { 1 } else { 0 }
 
     {
