@@ -41,9 +41,20 @@ pub fn Session.new(role: Role, seed: Int, length: Length) -> Session {
 }
 
 // Call this once, before the first `respond`.
-pub fn Session.open(edit self) -> Text { @set_out() + @prompt() }
+pub fn Session.open(edit self) -> Text {
+  claim @crossing.deal == old @crossing.deal
+
+  @set_out() + @prompt()
+}
 
 fn Session.set_out(edit self) -> Text {
+  // The computer's monkey takes his first turn by the model of silence too.
+  claim if @role is :crocodile {
+    @crossing.steps.last() is some(step)
+      and step.action is :show(shown)
+      and shown == monkey.choose(@crossing.deal, old @crossing.view)
+  }
+
   scene = match @role {
     :monkey => narration.secret(@crossing.deal.heart)
     :crocodile => narration.boast + @computer_shows()
