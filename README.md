@@ -31,22 +31,59 @@ with the same deals.
 
 ## What's proved
 
+The proofs are about calls that return. They don't rule out a panic.
+
+**The cards and the turns**
 - The monkey can show any card that he holds and hasn't shown, and no other. A shown card stays
   shown, and he may stay silent on any turn.
-- What's public about a crossing depends only on the cards shown and the moves made, and never on
-  the heart or the hidden cards. That's all that the computer's crocodile is given.
-- On each topic, the weight of a card or a silence follows from the card frequencies and the model
-  of silence. Silence counts against him, and more so the harder he's pressed. The exact odds never
-  reach certainty. Combining the four topics is only tested.
-- The crocodile pays for each question and for nothing else, and a refused move changes nothing in
-  the crossing.
-- Each move uses up daylight, and she always has a stroke to make and time to land.
+- A legal turn is played as it was read, and one that's refused changes nothing. Reading the words
+  of a line is only tested.
+- The crocodile pays once for each question and for nothing else. She never pays twice about one
+  topic, or to ask about a card that she has seen. That a fair question is allowed is only tested.
+- Each move uses up daylight, and she always has a stroke to make and time to land. A crossing's
+  scores follow from the shore, the heart and the pearls paid.
+
+**The odds**
+- Her combined odds are exactly those from counting all 625 hands, by the card frequencies and the
+  model of silence, whatever has been shown. They never reach certainty, and a percentage is the
+  nearest whole one. That the printed tables have those same numbers is only tested.
+- A silence is counted at the hardest that he has been pressed on its topic: asked if he has had a
+  turn after a question on it, or else afraid if he has had one beside the den, or else calm.
+- On each topic, silence counts against him, and more so the harder he's pressed.
+- The computer's monkey shows just the cards that the model of silence gives for his rolls. With the
+  same hand and rolls, he plays the same wherever his heart is.
+
+**The secrets**
+- The computer's crocodile picks each move from what's public, which depends only on the cards shown
+  and the moves made. Any move that she picks is legal. That the computer plays the same way when it
+  sets the score to beat is only tested.
+- A player who is the crocodile reads the same words whatever the seed, the heart and the hidden
+  cards, as long as the monkey shows the same cards. That holds in every crossing and whatever she
+  types, until she lands or quits.
+- In either role, a reply depends on the seed only through the deal in play, unless it ends the
+  game. The game ends only when the player quits or the last crossing is over.
+- A deal depends only on the seed and the crossing's number. That the deals differ is only tested.
+
+The proofs about what a player reads are in src/session_secrecy.stet. They stop at the text that a
+session returns, so printing it, and all else in src/main.stet, is only tested. They say nothing of
+how long a reply takes.
 
 ## What's only tested
 
-- The combined odds equal those from counting all 625 hands, for every set of cards and silences.
-- The heart, the cards and the computer monkey's silences come at the published rates.
-- The computer's crocodile has a legal move in every position, which the referee also checks at run
-  time. Over 40,000 crossings, her odds and her expected winnings match what happens.
-- The screen: reading commands, the scores, the chart, the monkey's hindsight, and that a player who
-  is the crocodile reads nothing that depends on the secrets before landing.
+- The heart, the cards and the computer monkey's rolls come at the published rates. No draw or roll
+  says anything about another, beyond what the heart does, and no crossing's about a later one's.
+- Each game without `--seed` gets a new seed of up to 19 digits. It's printed on the last line and
+  nowhere else, and it plays the same match again.
+- Every row of the published tables has the numbers that the game plays by.
+- In every position, the computer's crocodile finds a move, which wins the most pearls on average
+  by a plain model, and is the quickest that does. Over 40,000 crossings, her odds and her expected
+  winnings match what happens.
+- The screen: reading commands, the boards, the story, the match's totals, the chart, the monkey's
+  hindsight, and that no percentage is shown in mid-river.
+
+## What's checked at build time and at run time
+
+- The limits in package.stet say which modules may import the deal, or ask for the combined odds.
+  The board's module can't ask for those odds.
+- The referee checks every turn as it's made, the computer's included. The game panics if one of
+  the computer's is refused, or if its crocodile finds no move.
