@@ -55,8 +55,9 @@ The proofs are about calls that return. They don't rule out a panic.
 
 **The secrets**
 - The computer's crocodile picks each move from what's public, which depends only on the cards shown
-  and the moves made. Any move that she picks is legal. That the computer plays the same way when it
-  sets the score to beat is only tested.
+  and the moves made. Any move that she picks is legal.
+- The score to beat comes from the same role and the same deal, with the computer playing both
+  sides just as it does against a player. So its crocodile can't peek there either.
 - A player who is the crocodile reads the same words whatever the seed, the heart and the hidden
   cards, as long as the monkey shows the same cards. That holds in every crossing and whatever she
   types, until she lands or quits.
@@ -83,7 +84,8 @@ how long a reply takes.
 
 ## What's checked at build time and at run time
 
-- The limits in package.stet say which modules may import the deal, or ask for the combined odds.
-  The board's module can't ask for those odds.
+- The limits in package.stet say which modules may call the deal's functions, or ask for the
+  combined odds. The board's module can't ask for those odds. They don't stop a module that's handed
+  a deal from reading it.
 - The referee checks every turn as it's made, the computer's included. The game panics if one of
   the computer's is refused, or if its crocodile finds no move.

@@ -1,9 +1,10 @@
 // The two roles win pearls at different rates, so a player is measured against the computer in the
 // same role, with the same deals.
 import ./crocodile
-import ./crossing { Crossing, Role }
+import ./crossing { Crossing, Role, Step }
 import ./deal { Deal }
 import ./monkey
+import ./river { View }
 
 pub data Score { player: Int = 0, computer: Int = 0 }
 
@@ -16,9 +17,18 @@ fn self_play(deal: Deal) -> Crossing {
   claim terminates
   claim result.deal == deal and result.view.shore() is not none
 
+  // It plays both roles just as it does against a player, so its crocodile can't peek at the deal.
+  claim every at, step in result.steps {
+    is_computers_turn(deal, view_after(result.steps[..at]), step)
+  }
+
   var crossing = Crossing.new(deal)
   while crossing.turn is some(role) {
     decreases 2 * crossing.view.moves_left + if crossing.turn == :monkey { 1 } else { 0 }
+    invariant crossing.view == view_after(crossing.steps)
+    invariant every at, step in crossing.steps {
+      is_computers_turn(deal, view_after(crossing.steps[..at]), step)
+    }
 
     {
       match role {
@@ -35,6 +45,10 @@ fn self_play(deal: Deal) -> Crossing {
 
 pub fn of_crossing(crossing: Crossing, role: Role) -> Score {
   require crossing.turn is none
+
+  // The score to beat is the computer's own, in the same role and with the same deal.
+  claim crossing.score(role) == result.player
+  claim self_play(crossing.deal).score(role) == result.computer
 
   Score {
     player: crossing.score(role) else panic("they've landed"),
@@ -53,4 +67,15 @@ pub fn verdict(total: Score) -> Text {
   if lead > 0 { return "You beat the computer by {margin}.\n" }
   if lead < 0 { return "The computer beats you by {margin}.\n" }
   "You draw with the computer.\n"
+}
+
+spec fn view_after(steps: [Step]) -> View {
+  if steps.last() is some(step) { step.view } else { View.start() }
+}
+
+spec fn is_computers_turn(deal: Deal, before: View, step: Step) -> Bool {
+  match step.action {
+    :show(shown) => shown == monkey.choose(deal, before)
+    :move(move) => before.shore() is none and move == crocodile.choose(before)
+  }
 }
