@@ -18,6 +18,11 @@ pub fn Deal.card_on(self, topic: Topic) -> Card? { Card { topic, lean: try @draw
 pub fn Deal.holds(self, card: Card) -> Bool { @draws[Int(card.topic)] == card.lean }
 
 pub fn Deal.cards_on(self, topics: [Topic]) -> List<Card> {
+  // A monkey who names some topics gives away those cards and no others.
+  claim every card: Card {
+    result.has(card) == (topics.has(card.topic) and @draws[Int(card.topic)] == card.lean)
+  }
+
   topics.filter_map(topic => @card_on(topic))
 }
 
