@@ -50,8 +50,8 @@ The proofs are about calls that return. They don't rule out a panic.
 - A silence is counted at the hardest that he has been pressed on its topic: asked if he has had a
   turn after a question on it, or else afraid if he has had one beside the den, or else calm.
 - On each topic, silence counts against him, and more so the harder he's pressed.
-- The computer's monkey shows just the cards that the model of silence gives for his rolls. With the
-  same hand and rolls, he plays the same wherever his heart is.
+- The computer's monkey shows just the cards that the model of silence gives for his rolls, always
+  in the order of the topics. With the same hand and rolls, he plays the same wherever his heart is.
 
 **The secrets**
 - The computer's crocodile picks each move from what's public, which depends only on the cards shown

@@ -16,6 +16,12 @@ claim every lean: Lean, pressure: Pressure {
     == still_hidden(lean, pressure)
 }
 
+// A nerve that gives way under some pressure gives way under more. Otherwise the turns on the way
+// to a pressure would bring out more cards than its published rate allows.
+claim every lean: Lean, nerve: Nerve, less: Pressure, more: Pressure {
+  if less.is_below(more) and blurts(lean, nerve, less) { blurts(lean, nerve, more) }
+}
+
 pub fn choose(deal: Deal, view: View) -> List<Card> {
   // The referee never refuses him.
   claim result.all(card => deal.holds(card) and view.clue(card.topic) is :silent(_))
@@ -27,6 +33,9 @@ pub fn choose(deal: Deal, view: View) -> List<Card> {
         and view.clue(card.topic) is :silent(_)
         and blurts(card.lean, deal.nerves[Int(card.topic)], view.pressure(card.topic)))
   }
+
+  // Each comes once, in the order of the topics, so how he lays them out tells her nothing.
+  claim every at in 1..result.size { Int(result[at - 1].topic) < Int(result[at].topic) }
 
   deal.hand().filter(card => {
     view.clue(card.topic) is :silent(_)
