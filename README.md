@@ -39,7 +39,8 @@ The proofs are about calls that return. They don't rule out a panic.
 - A legal turn is played as it was read, and one that's refused changes nothing. Reading the words
   of a line is only tested.
 - The crocodile pays once for each question and for nothing else. She never pays twice about one
-  topic, or to ask about a card that she has seen. That a fair question is allowed is only tested.
+  topic, or to ask about a card that she has seen. She may ask any other question, and make any
+  stroke, just when it leaves her time to land.
 - Each move uses up daylight, and she always has a stroke to make and time to land. A crossing's
   scores follow from the shore, the heart and the pearls paid.
 

@@ -1,7 +1,9 @@
 // The referee of one crossing. It alone holds both the secrets and the view.
 import ./cards { Card, Topic }
 import ./deal { Deal }
-import ./river { Move, View, daylight, escape_prize, question_price, right_shore_prize }
+import ./river {
+  Move, View, daylight, escape_prize, question_price, right_shore_prize, strokes_to_shore,
+}
 import ./silence { Pressure }
 
 pub type Role = monkey | crocodile
@@ -26,11 +28,15 @@ pub type Crossing {
   }
   // A crossing is over just when they're ashore.
   claim (@turn is none) == (@view.shore() is not none)
+  claim (@turn is none) == (@view.position.abs() == strokes_to_shore)
   claim 0 <= @pearls_paid <= (daylight - @view.moves_left) * question_price
   // She has paid once for each question, and never twice about one topic.
   claim @pearls_paid == question_price * @steps.count(step => step.action is :move(:ask(_)))
   claim every topic: Topic {
     times_asked(@steps, topic) <= if is_open(@view, topic) { 0 } else { 1 }
+  }
+  claim every topic: Topic {
+    is_open(@view, topic) == (times_asked(@steps, topic) == 0 and not was_shown(@steps, topic))
   }
   // Only her moves use up daylight.
   claim @view.moves_left == daylight - @steps.count(step => step.action is :move(_))
@@ -114,6 +120,9 @@ pub fn Crossing.move(edit self, move: Move) {
     @steps == old @steps + [Step { action: :move(move), view: @view }]
   }
 
+  // She may make any move that leaves her time to land, unless it's a question that's been settled.
+  claim succeeds == (old @turn == :crocodile and is_fair(old @steps, move))
+
   // He has a turn after each of her moves until they land.
   claim if succeeds { @turn != :crocodile }
 
@@ -186,6 +195,25 @@ spec fn strokes_toward_tree(steps: [Step]) -> Int {
 
 spec fn times_asked(steps: [Step], topic: Topic) -> Int {
   steps.count(step => step.action == :move(:ask(topic)))
+}
+
+spec fn was_shown(steps: [Step], topic: Topic) -> Bool {
+  any step in steps {
+    step.action is :show(shown) and shown.any(card => card.topic == topic)
+  }
+}
+
+// The published rules for her move, worked out from what the players did.
+spec fn is_fair(steps: [Step], move: Move) -> Bool {
+  moves_after = daylight - steps.count(step => step.action is :move(_)) - 1
+  position = strokes_toward_tree(steps)
+  match move {
+    :swim(:tree) => strokes_to_shore - (position + 1).abs() <= moves_after
+    :swim(:den) => strokes_to_shore - (position - 1).abs() <= moves_after
+    :ask(topic) => strokes_to_shore - position.abs() <= moves_after
+      and times_asked(steps, topic) == 0
+      and not was_shown(steps, topic)
+  }
 }
 
 // Whether a question on this topic could still tell her anything.
