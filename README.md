@@ -43,6 +43,8 @@ The proofs are about calls that return. They don't rule out a panic.
   stroke, just when it leaves her time to land.
 - Each move uses up daylight, and she always has a stroke to make and time to land. A crossing's
   scores follow from the shore, the heart and the pearls paid.
+- Each crossing's scores are added to the match's totals once. Moving on from an ending starts the
+  next crossing, and the match ends with the last one. Printing the totals is only tested.
 
 **The odds**
 - Her combined odds are exactly those from counting all 625 hands, by the card frequencies and the

@@ -44,6 +44,9 @@ pub fn Session.new(role: Role, seed: Int, length: Length) -> Session {
 pub fn Session.open(edit self) -> Text {
   claim @crossing.deal == old @crossing.deal
 
+  // It leaves the player with the next turn.
+  claim if old @crossing.turn == :monkey { @crossing.turn == @role }
+
   @set_out() + @prompt()
 }
 
@@ -97,8 +100,15 @@ pub fn Session.respond(edit self, line: Str) -> Text {
       and @crossing.deal == new_crossing(@seed, @number).deal
   }
 
-  // The game ends, and so tells its seed, only when it's left or its last crossing is over.
+  // Moving on from an ending always starts the next crossing.
+  claim if before.turn is none and command == :next { @number == old @number + 1 }
+
+  // The game ends, and so tells its seed, just when it's left or its last crossing is over.
   claim if @is_over { command == :quit or @is_finished() }
+  claim if command == :quit or (before.turn is not none and @is_finished()) { @is_over }
+
+  // Each crossing's scores go into the totals once, as it ends.
+  claim is_tallied(old self, self)
 
   // A line that isn't a legal turn changes nothing, unless it leaves or moves on from an ending.
   claim if not is_legal_turn(before, command)
@@ -155,6 +165,8 @@ fn Session.show(edit self, topics: [Topic]) -> Text {
   }
 
   claim if @is_over { old @is_over or @is_finished() }
+  claim if before.turn is not none and @is_finished() { @is_over }
+  claim is_tallied(old self, self)
 
   if refusal_to_show(@crossing, topics) is some(reason) { return reason }
 
@@ -174,6 +186,8 @@ fn Session.move(edit self, move: Move) -> Text {
   }
 
   claim if @is_over { old @is_over or @is_finished() }
+  claim if before.turn is not none and @is_finished() { @is_over }
+  claim is_tallied(old self, self)
 
   if @crossing.view.refusal(move) is some(reason) { return "{narration.refusal(reason)}\n" }
 
@@ -213,6 +227,14 @@ fn Session.next_crossing(edit self) -> Text {
 fn Session.replay_hint(self) -> Text { "To play these deals again, use --seed {@seed}\n" }
 
 spec fn Session.is_finished(self) -> Bool { @crossing.turn is none and @number == @length }
+
+spec fn is_tallied(before: Session, after: Session) -> Bool {
+  if before.is_ashore() or not after.is_ashore() { return after.total == before.total }
+
+  score = scoring.of_crossing(after.crossing, after.role)
+  after.total.player == before.total.player + score.player
+    and after.total.computer == before.total.computer + score.computer
+}
 
 spec fn can_show(crossing: Crossing, topics: [Topic]) -> Bool {
   every topic in topics {
