@@ -318,3 +318,55 @@ test "the deals go by the seed, and not by the role, the match's length or the p
 
   expect played == deals_of(11, 5)[..3]
 }
+
+// The ends of the sentences that tell where a stroke led, from the den to the tree.
+const landmarks: [Str; 5] = [
+  "of the den.", "beside the den.", "to midstream.", "below the tree.", "of the tree.",
+]
+
+// Checks a reply to a turn against what the referee has recorded. `total` is kept by the caller.
+fn check_report(reply: Str, session: Session, edit total: Score) {
+  crossing = session.crossing
+  hers = crossing.steps.last_where(step => step.action is :move(_)) else panic("she has moved")
+  if hers.action is :move(:swim(_)) {
+    expect reply.contains("{landmarks[crossing.view.position + 2]}\n")
+  }
+
+  if crossing.turn is not none {
+    paid = crossing.pearls_paid.with_noun("pearl", "pearls")
+    expect reply.contains("TREE   {crossing.view.moves_left} move")
+    expect reply.contains(" till dark, {paid} paid\n")
+    return
+  }
+
+  score = scoring.of_crossing(crossing, session.role)
+  total.player += score.player
+  total.computer += score.computer
+  expect reply.contains(
+    "Pearls: you {score.player}, the computer in your place {score.computer}."
+      + " In all: {total.player} to {total.computer}.\n"
+  )
+  expect reply.contains(debrief.text(crossing))
+  expect reply.contains(hindsight.advice(crossing.deal, score.player)) == (session.role is :monkey)
+  expect reply.contains(scoring.verdict(total)) == (session.number == session.length)
+}
+
+test "all through a match, the screen tells the strokes, the pearls and the totals as they are" {
+  seed = each(0..5)
+  var session = Session.new(each(Role.all), seed, 6), total = Score {}, rng = random.new(seed)
+  _ = session.open()
+  while not session.is_over {
+    line = rng.choice(Line.all) else panic("there are lines")
+    (number, turns) = (session.number, session.crossing.steps.size)
+    reply = session.respond(line.text)
+    if session.number == number and session.crossing.steps.size > turns {
+      check_report(reply, session, edit total)
+    }
+  }
+}
+
+test "hindsight goes by what he won in this crossing, and not in earlier ones" {
+  var session = Session { ..session_with(:monkey, mixed), total: Score { player: 5 } }, ending = ""
+  for turn in ["silent", "silent", "pulse", "silent"] { ending = session.respond(turn) }
+  expect ending.contains("No monkey could have won more with that hand.\nPearls: you 7,")
+}
