@@ -32,3 +32,23 @@ done
 echo quit >&3
 grep -q 'You leave the river' <&4
 wait $!
+
+# Runs a command, and keeps its exit code in the file `code` and its messages in `errors`.
+exit_code() { code=0; "$@" 2> errors || code=$?; echo "$code" > code; }
+
+# Input that can't be read isn't taken for quitting.
+exit_code "$PROGRAM" --as monkey < . > out
+test "$(cat code)" = 1
+grep -q 'standard input' errors
+
+# Nor does a game whose screen was lost pass for one that went well.
+if [ -w /dev/full ]; then
+  exit_code "$PROGRAM" --as monkey < /dev/null > /dev/full
+  test "$(cat code)" = 101
+  grep -q 'standard output' errors
+fi
+
+# It stops quietly once nobody is reading, though its input never ends.
+yes look | exit_code timeout 20 "$PROGRAM" --as monkey | head -n 1 > out
+test "$(cat code)" = 141
+test ! -s errors
