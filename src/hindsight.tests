@@ -24,3 +24,19 @@ test "no way of playing a hand beats the best one" (deal: Deal, picks: [[Bool; 4
 
   expect pearls(crossing) <= pearls(best_ending(Crossing.new(deal)))
 }
+
+// The search tries every way of playing a hand, so this also takes the referee and the computer's
+// crocodile through every crossing that a monkey can play.
+test "every hand has a best ending, and its turns fit on a line" {
+  set_time_limit(120s)
+  draws: [Lean?; 5] = [none, :strong_tree, :mild_tree, :mild_chest, :strong_chest]
+  (pulse, branch) = (each(draws), each(draws))
+  for gaze in draws {
+    for parrot in draws {
+      told = advice(dealt([pulse, branch, gaze, parrot]), 0)
+      expect told.starts_with("No monkey could have talked")
+        or [5, 6, 7, 8].any(won => told.starts_with("That hand could have won {won} pearls"))
+      expect told.lines().all(line => line.size < 80)
+    }
+  }
+}
