@@ -25,7 +25,8 @@ SPEC.md is a short brief, so these were decided here. The owner may want them ot
 ## Other rules
 `--rules` prints the rest of the game's rules, from the tables that it plays by.
 - The computer's crocodile makes the move that wins her the most pearls on average under her model.
-  In a tie she takes the plan with fewer moves. She doesn't learn a player's habits.
+  In a tie she takes the plan with fewer moves. If that ties too, she swims before she asks, and
+  for the den before the tree. She doesn't learn a player's habits.
 - She can't ask about a topic whose card is shown. Her score can be negative.
 - A line with any mistake in it is refused whole. An empty line is never taken for silence.
 - The end of the input is the same as `quit`, and exits with 0. A match that's left has no verdict.

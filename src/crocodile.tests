@@ -22,6 +22,17 @@ test "she pays to question a silent monkey, and takes him home if he stays silen
   expect moves == [:ask(:pulse), :ask(:branch), :swim(:den), :swim(:den)]
 }
 
+test "at exactly even odds, with nothing left to ask, she swims for her den" {
+  view = opening([
+    Card { topic: :pulse, lean: :mild_tree },
+    Card { topic: :branch, lean: :mild_chest },
+    Card { topic: :gaze, lean: :mild_tree },
+    Card { topic: :parrot, lean: :mild_chest },
+  ])
+  expect view.odds().tree == view.odds().chest
+  expect choose(view) == :swim(:den)
+}
+
 // Every view that she can face, whatever either player does.
 fn every_view() -> Set<View> {
   var seen = Set<View>(), waiting: List<View> = [View.start()]
