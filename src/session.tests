@@ -285,6 +285,12 @@ test "no deal comes round again, in the same match or in one with a nearby seed"
   expect Set.of(deals).size == 200
 }
 
+// A seed is only too long to search for if the deals use all of it.
+test "every bit of the seed changes the deals" {
+  deals = List.filled_by(63, bit => deals_of(1 << bit, 1)[0]) + deals_of(0, 1)
+  expect Set.of(deals).size == 64
+}
+
 // The heart, the draws and the nerves, as small numbers.
 fn secrets_of(deal: Deal) -> List<Int> {
   [Int(deal.heart)]
