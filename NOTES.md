@@ -8,6 +8,13 @@ SPEC.md is a short brief, so these were decided here. The owner may want them ot
   good card.
 - **What does a card prove?** Only that he drew it. Every card is in both decks, so none settles
   where the heart is.
+- **How hidden are her odds in mid-river?** Only their total is. Both boards give each topic's
+  worth, so a player who multiplies the four has her odds. Without them, he'd need the published
+  tables to do it.
+- **May the chart say 0%?** It does for odds under half a percent, though she's never certain. It
+  could say "<1%".
+- **Should a game that's cut short tell its seed?** One that's killed, as by Ctrl-C, or whose input
+  can't be read, doesn't, so its deals can't be played again unless `--seed` was given.
 
 ## Rules that must always hold
 1. The monkey can't show a card that he doesn't hold, and a card that's shown stays shown.
@@ -30,8 +37,11 @@ SPEC.md is a short brief, so these were decided here. The owner may want them ot
 - She can't ask about a topic whose card is shown. Her score can be negative.
 - A line with any mistake in it is refused whole. An empty line is never taken for silence.
 - The end of the input is the same as `quit`, and exits with 0. A match that's left has no verdict.
-- The deals depend only on the seed, which is printed when the game ends and not before. No
-  crossing's deal says anything about another's.
+- Input that can't be read ends the game with 1, and a closed pipe with 141. If its output can't be
+  written, as on a full disk, it plays on, and then says so and exits with 101.
+- A line may be of any length, and takes memory in proportion.
+- The deals depend only on the seed, which is printed when the match is finished or left, and not
+  before. No crossing's deal says anything about another's.
 - Without `--seed`, each game draws a new seed of up to 19 digits. With nine digits, a search could
   find it from four crossings' endings, and so give away the fifth.
 - After a crossing, a player who is the monkey is told the most that his hand could have won.

@@ -76,14 +76,17 @@ how long a reply takes.
 
 - The heart, the cards and the computer monkey's rolls come at the published rates. No draw or roll
   says anything about another, beyond what the heart does, and no crossing's about a later one's.
-- Each game without `--seed` gets a new seed of up to 19 digits. It's printed on the last line and
-  nowhere else, and it plays the same match again.
+- Each game without `--seed` gets a new seed of up to 19 digits, and the deals use all of it. A
+  match that's finished or left prints it on the last line and nowhere else, and it plays the same
+  match again.
 - Every row of the published tables has the numbers that the game plays by.
 - In every position, the computer's crocodile finds a move, which wins the most pearls on average
   by a plain model, and is the quickest that does. Over 40,000 crossings, her odds and her expected
   winnings match what happens.
-- The screen: reading commands, the boards, the story, the match's totals, the chart, the monkey's
+- The screen: reading commands, the boards, the story, the printed totals, the chart, the monkey's
   hindsight, and that no percentage is shown in mid-river.
+- No way of playing any of the 625 hands makes the referee or the computer's crocodile panic.
+- The exit codes for a failed read, a full disk and a closed pipe.
 
 ## What's checked at build time and at run time
 
