@@ -198,6 +198,7 @@ spec fn times_asked(steps: [Step], topic: Topic) -> Int {
 }
 
 spec fn was_shown(steps: [Step], topic: Topic) -> Bool {
+  opaque
   any step in steps {
     step.action is :show(shown) and shown.any(card => card.topic == topic)
   }
@@ -205,6 +206,7 @@ spec fn was_shown(steps: [Step], topic: Topic) -> Bool {
 
 // The published rules for her move, worked out from what the players did.
 spec fn is_fair(steps: [Step], move: Move) -> Bool {
+  opaque
   moves_after = daylight - steps.count(step => step.action is :move(_)) - 1
   position = strokes_toward_tree(steps)
   match move {

@@ -229,6 +229,7 @@ fn Session.replay_hint(self) -> Text { "To play these deals again, use --seed {@
 spec fn Session.is_finished(self) -> Bool { @crossing.turn is none and @number == @length }
 
 spec fn is_tallied(before: Session, after: Session) -> Bool {
+  opaque
   if before.is_ashore() or not after.is_ashore() { return after.total == before.total }
 
   score = scoring.of_crossing(after.crossing, after.role)
