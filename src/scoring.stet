@@ -26,9 +26,6 @@ fn self_play(deal: Deal) -> Crossing {
   while crossing.turn is some(role) {
     decreases 2 * crossing.view.moves_left + if crossing.turn == :monkey { 1 } else { 0 }
     invariant crossing.view == view_after(crossing.steps)
-    invariant every at, step in crossing.steps {
-      is_computers_turn(deal, view_after(crossing.steps[..at]), step)
-    }
 
     {
       match role {
