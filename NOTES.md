@@ -1,39 +1,31 @@
 # Notes
 
 ## Open questions
-SPEC.md is a short brief, so these were decided here. The owner may want them otherwise.
-- **What does the crocodile want?** She wants the shore where the heart is: her den if it's in his
-  chest, and the tree if it's there. If she only wanted to eat him, she'd never listen.
-- **Who gets what she pays?** The monkey does, if he escapes. That gives him a reason to hold back a
-  good card.
-- **What does a card prove?** Only that he drew it. Every card is in both decks, so none settles
-  where the heart is.
-- **How hidden are her odds in mid-river?** Only their total is. Both boards give each topic's
-  worth, so a player who multiplies the four has her odds. Without them, he'd need the published
-  tables to do it.
-- **May the chart say 0%?** It does for odds under half a percent, though she's never certain. It
-  could say "<1%".
-- **Should a game that's cut short tell its seed?** One that's killed, as by Ctrl-C, or whose input
-  can't be read, doesn't, so its deals can't be played again unless `--seed` was given.
+- **Should `--rules` give the tempers without `--temper`?** The ticket lists them under "with the
+  option", so it takes both, as in `--rules --temper secret`. Alone, it prints the plain game's rules.
 
 ## Rules that must always hold
 1. The monkey can't show a card that he doesn't hold, and a card that's shown stays shown.
 2. The monkey may always stay silent.
-3. The crocodile's odds are exactly what the published card frequencies and model of silence give,
-   however the monkey plays.
+3. The crocodile's odds are exactly what the published card frequencies and her reading's published
+   table give, however the monkey plays. A reading lasts a whole crossing.
 4. The crocodile, whether computer or player, learns nothing of the heart or the hidden cards until
    the crossing is over. The computer's odds are hidden until then too.
 5. The heart is rolled, the cards are drawn, and the computer's monkey keeps quiet, at the published
-   rates.
+   rates. He plays by one temper's table all match.
 6. The crocodile pays once for each question and for nothing else. A move that's refused changes
    nothing.
 7. Every crossing ends on a shore.
+8. Her reading depends only on the cards shown and the moves made in earlier crossings: never on the
+   real temper, a heart or a card kept back, even once it's revealed.
 
 ## Other rules
-`--rules` prints the rest of the game's rules, from the tables that it plays by.
-- The computer's crocodile makes the move that wins her the most pearls on average under her model.
-  In a tie she takes the plan with fewer moves. If that ties too, she swims before she asks, and
-  for the den before the tree. She doesn't learn a player's habits.
+`--rules` prints the rest of the game's rules, from the tables that it plays by. With `--temper`, it
+adds the three tempers and the rule for marks.
+- A card proves only that he drew it. Every card is in both decks, so none settles where the heart is.
+- The computer's crocodile makes the move that wins her the most pearls on average under her reading,
+  in that crossing alone. In a tie she takes the plan with fewer moves. If that ties too, she swims
+  before she asks, and for the den before the tree.
 - She can't ask about a topic whose card is shown. Her score can be negative.
 - A line with any mistake in it is refused whole. An empty line is never taken for silence.
 - The end of the input is the same as `quit`, and exits with 0. A match that's left has no verdict.
@@ -42,7 +34,25 @@ SPEC.md is a short brief, so these were decided here. The owner may want them ot
 - A line may be of any length, and takes memory in proportion.
 - The deals depend only on the seed, which is printed when the match is finished or left, and not
   before. No crossing's deal says anything about another's.
+- A game that's killed, or whose input can't be read, tells neither its seed nor a secret temper.
 - Without `--seed`, each game draws a new seed of up to 19 digits. With nine digits, a search could
   find it from four crossings' endings, and so give away the fifth.
 - After a crossing, a player who is the monkey is told the most that his hand could have won.
-- Percentages and worths are rounded only for printing.
+- Percentages and worths are rounded only for printing, so the chart can say 0%.
+- Only her combined odds are hidden in mid-river. Both boards give each topic's worth.
+
+### Tempers
+- Without `--temper`, the computer's monkey is a haggler, and she always takes a monkey for one.
+  Only one line of the opening mentions tempers.
+- `--temper` sets how the computer's monkey plays, against the player or in the player's place. A
+  seed deals the same hearts, cards and rolls with it or without it.
+- `secret` rolls one of the three from the seed, evenly and independently of the deals. It's told
+  only when the match is finished or left, just before the replay hint, which repeats the option.
+- The computer's crocodile is never told the temper, even a named one. Her odds, her move, the
+  monkey's board, the chart and his hindsight all follow her reading.
+- Each board names her reading. Each ending gives what each topic earned, the three totals, and her
+  next reading if a crossing remains. `look` repeats them.
+- A player who is the crocodile sees each silence's worth under all three tempers. Her reading and
+  chart come from her own crossings.
+- The score to beat comes from the computer's own match, on the same deals, with the same temper and
+  its own marks. Nothing that the player does changes it.
