@@ -24,7 +24,8 @@ fn replies(view: View) -> List<Reply> {
     :silent(earlier) = view.clue(topic) else continue
     without_topic = copy all
     for lean in Lean.all {
-      chance = still_hidden(lean, earlier) - still_hidden(lean, view.pressure(topic))
+      chance =
+        still_hidden(:haggler, lean, earlier) - still_hidden(:haggler, lean, view.pressure(topic))
       if chance == 0 { continue }
       for reply in without_topic {
         all.push(Reply {

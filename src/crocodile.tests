@@ -98,8 +98,8 @@ fn chances_of_showing(view: View, heart: Place) -> List<(List<Card>, F64)> {
     var outcomes = List<(List<Card>, Int)>()
     for lean in Lean.all {
       card = Card { topic, lean }
-      was_hidden = card.copies(heart) * still_hidden(lean, earlier)
-      stays_hidden = card.copies(heart) * still_hidden(lean, view.pressure(topic))
+      was_hidden = card.copies(heart) * still_hidden(:haggler, lean, earlier)
+      stays_hidden = card.copies(heart) * still_hidden(:haggler, lean, view.pressure(topic))
       quiet_so_far += was_hidden
       quiet_now += stays_hidden
       if stays_hidden < was_hidden { outcomes.push(([card], was_hidden - stays_hidden)) }
@@ -162,7 +162,7 @@ fn self_play(count: Size) -> List<Crossing> {
     var crossing = Crossing.new(Deal.roll(edit rng))
     while crossing.turn is some(role) {
       match role {
-        :monkey => crossing.show(monkey.choose(crossing.deal, crossing.view))
+        :monkey => crossing.show(monkey.choose(crossing.deal, :haggler, crossing.view))
         :crocodile => crossing.move(planner.best_plan(crossing.view).move)
       }
     }

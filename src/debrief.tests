@@ -66,7 +66,7 @@ test "at each of her moves, the chart's latest odds are the ones that she had" (
 ) {
   var crossing = Crossing.new(deal)
   for move in tries {
-    if crossing.turn == :monkey { crossing.show(monkey.choose(deal, crossing.view)) }
+    if crossing.turn == :monkey { crossing.show(monkey.choose(deal, :haggler, crossing.view)) }
     expect beats(crossing).filter_map(beat => beat.odds).last() == crossing.view.odds()
     crossing.move(move) catch _ {}
   }

@@ -37,8 +37,9 @@ fn card_worth(card: Card) -> Text { multiplier(heart => card.copies(heart)) }
 
 fn silence_worth(topic: Topic, pressure: Pressure) -> Text {
   multiplier(heart => {
-    10 * topic.blanks(heart)
-      + Lean.all.sum(lean => Card { topic, lean }.copies(heart) * still_hidden(lean, pressure))
+    10 * topic.blanks(heart) + Lean.all.sum(
+      lean => Card { topic, lean }.copies(heart) * still_hidden(:haggler, lean, pressure)
+    )
   })
 }
 

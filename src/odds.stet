@@ -26,8 +26,9 @@ fn ways(topic: Topic, clue: Clue, place: Place) -> Int {
 
   match clue {
     :shown(lean) => Card { topic, lean }.copies(place)
-    :silent(pressure) => topic.blanks(place) * chances
-      + Lean.all.sum(lean => Card { topic, lean }.copies(place) * still_hidden(lean, pressure))
+    :silent(pressure) => topic.blanks(place) * chances + Lean.all.sum(
+      lean => Card { topic, lean }.copies(place) * still_hidden(:haggler, lean, pressure)
+    )
   }
 }
 
@@ -77,7 +78,7 @@ spec fn explains(topic: Topic, draw: Lean?, clue: Clue, place: Place) -> Int {
     (none, :silent(_)) => topic.blanks(place) * chances
     (some(lean), :shown(seen)) => if lean == seen { Card { topic, lean }.copies(place) } else { 0 }
     (some(lean), :silent(pressure)) =>
-      Card { topic, lean }.copies(place) * still_hidden(lean, pressure)
+      Card { topic, lean }.copies(place) * still_hidden(:haggler, lean, pressure)
   }
 }
 

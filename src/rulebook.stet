@@ -84,7 +84,7 @@ pub fn model_of_silence() -> Text {
     "still hidden",
     Lean.all,
     lean => lean.text,
-    (lean, pressure) => { "{still_hidden(lean, pressure)}/{chances}" },
+    (lean, pressure) => { "{still_hidden(:haggler, lean, pressure)}/{chances}" },
   )
   worth = by_pressure(
     "silence on",

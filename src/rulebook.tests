@@ -53,7 +53,9 @@ test "every row of the cards' table has the numbers that the game deals by" {
 
 test "every row of the model of silence has the chances that the game plays by" {
   expect rows_under("still hidden calm afraid asked") == Lean.all.map(lean => {
-    tenths = [Pressure.calm, :afraid, :asked].map(pressure => "{still_hidden(lean, pressure)}/10")
+    tenths = [Pressure.calm, :afraid, :asked].map(
+      pressure => "{still_hidden(:haggler, lean, pressure)}/10"
+    )
     "{lean.name.replace("_", " ")} {tenths.join(" ")}"
   })
 }

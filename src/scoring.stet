@@ -29,7 +29,7 @@ fn self_play(deal: Deal) -> Crossing {
 
     {
       match role {
-        :monkey => crossing.show(monkey.choose(deal, crossing.view))
+        :monkey => crossing.show(monkey.choose(deal, :haggler, crossing.view))
         :crocodile => crossing.move(crocodile.choose(crossing.view))
       }
     } catch _ {
@@ -72,7 +72,7 @@ spec fn view_after(steps: [Step]) -> View {
 
 spec fn is_computers_turn(deal: Deal, before: View, step: Step) -> Bool {
   match step.action {
-    :show(shown) => shown == monkey.choose(deal, before)
+    :show(shown) => shown == monkey.choose(deal, :haggler, before)
     :move(move) => before.shore() is none and move == crocodile.choose(before)
   }
 }

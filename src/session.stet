@@ -55,7 +55,7 @@ fn Session.set_out(edit self) -> Text {
   claim if @role is :crocodile {
     @crossing.steps.last() is some(step)
       and step.action is :show(shown)
-      and shown == monkey.choose(@crossing.deal, old @crossing.view)
+      and shown == monkey.choose(@crossing.deal, :haggler, old @crossing.view)
   }
 
   scene = match @role {
@@ -198,7 +198,7 @@ fn Session.move(edit self, move: Move) -> Text {
 }
 
 fn Session.computer_shows(edit self) -> Text {
-  shown = monkey.choose(@crossing.deal, @crossing.view)
+  shown = monkey.choose(@crossing.deal, :haggler, @crossing.view)
   @crossing.show(shown) catch _ { panic("the computer shows only unshown cards that it holds") }
   narration.his_cards(shown)
 }
@@ -263,7 +263,7 @@ spec fn is_round(before: Crossing, command: Command?, after: Crossing) -> Bool {
       and answer.action == :move(crocodile.choose(turn.view))
     (some(:move(move)), [turn, answer]) => turn.action == :move(move)
       and answer.action is :show(shown)
-      and shown == monkey.choose(before.deal, turn.view)
+      and shown == monkey.choose(before.deal, :haggler, turn.view)
     (some(:move(move)), [turn]) => turn.action == :move(move) and after.turn is none
     else => false
   }

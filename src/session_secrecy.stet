@@ -16,7 +16,7 @@ fn look_alike(one: Session, other: Session) -> Bool {
 }
 
 fn shows_the_same(one: Crossing, other: Crossing, view: View) -> Bool {
-  monkey.choose(one.deal, view) == monkey.choose(other.deal, view)
+  monkey.choose(one.deal, :haggler, view) == monkey.choose(other.deal, :haggler, view)
 }
 
 // A monkey is told his own deal. A crocodile is told only the first cards that he shows.
