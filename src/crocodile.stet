@@ -1,6 +1,6 @@
-// The computer's crocodile. She's given only a View, so she can't look at the heart or the hand.
-// She searches every way that the crossing could go under her model of silence, and makes the move
-// that wins the most pearls on average.
+// The computer's crocodile. She's given only a View, so she can't look at the heart, the hand or
+// his temper. She searches every way that the crossing could go under her reading of him, and makes
+// the move that wins the most pearls on average.
 import ./cards { Card, Lean, Topic }
 import ./river { Move, View, question_price, right_shore_prize }
 import ./silence { still_hidden }
@@ -24,8 +24,8 @@ fn replies(view: View) -> List<Reply> {
     :silent(earlier) = view.clue(topic) else continue
     without_topic = copy all
     for lean in Lean.all {
-      chance =
-        still_hidden(:haggler, lean, earlier) - still_hidden(:haggler, lean, view.pressure(topic))
+      chance = still_hidden(view.reading, lean, earlier)
+        - still_hidden(view.reading, lean, view.pressure(topic))
       if chance == 0 { continue }
       for reply in without_topic {
         all.push(Reply {

@@ -3,8 +3,9 @@ import ./cards { Place }
 import ./crossing { Crossing }
 import ./deal { Deal }
 import ./monkey
+import ./silence { Temper }
 
-fn opening(shown: [Card]) -> View { View.start().after_showing(shown) }
+fn opening(shown: [Card]) -> View { View.start(:haggler).after_showing(shown) }
 
 test "strong evidence sends her straight to a shore" {
   expect choose(opening([Card { topic: :branch, lean: :strong_tree }])) == :swim(:tree)
@@ -34,8 +35,8 @@ test "at exactly even odds, with nothing left to ask, she swims for her den" {
 }
 
 // Every view that she can face, whatever either player does.
-fn every_view() -> Set<View> {
-  var seen = Set<View>(), waiting: List<View> = [View.start()]
+fn every_view(reading: Temper) -> Set<View> {
+  var seen = Set<View>(), waiting: List<View> = [View.start(reading)]
   while waiting.pop() is some(view) {
     var hands: List<List<Card>> = [[]]
     for topic in Topic.all.filter(topic => view.clue(topic) is :silent(_)) {
@@ -57,7 +58,7 @@ fn every_view() -> Set<View> {
 
 test "in every view, her move is legal, and does at least as well as heading straight for a shore" {
   var planner = Planner {}
-  for view in every_view() {
+  for view in every_view(each(Temper.all)) {
     plan = planner.best_plan(view)
     expect view.refusal(plan.move) is none
     if view.strokes_to(:tree) <= view.moves_left {
@@ -71,7 +72,7 @@ test "in every view, her move is legal, and does at least as well as heading str
 }
 
 test "the replies that she plans for account for all of her odds" {
-  for view in every_view() {
+  for view in every_view(each(Temper.all)) {
     for move in view.legal_moves() {
       next = view.after_move(move)
       expect replies(next).sum(reply => reply.weight * next.after_showing(reply.shown).odds().tree)
@@ -98,8 +99,8 @@ fn chances_of_showing(view: View, heart: Place) -> List<(List<Card>, F64)> {
     var outcomes = List<(List<Card>, Int)>()
     for lean in Lean.all {
       card = Card { topic, lean }
-      was_hidden = card.copies(heart) * still_hidden(:haggler, lean, earlier)
-      stays_hidden = card.copies(heart) * still_hidden(:haggler, lean, view.pressure(topic))
+      was_hidden = card.copies(heart) * still_hidden(view.reading, lean, earlier)
+      stays_hidden = card.copies(heart) * still_hidden(view.reading, lean, view.pressure(topic))
       quiet_so_far += was_hidden
       quiet_now += stays_hidden
       if stays_hidden < was_hidden { outcomes.push(([card], was_hidden - stays_hidden)) }
@@ -148,7 +149,7 @@ fn Model.best_average(edit self, view: View) -> Average {
 
 test "in every view, her move wins the most pearls on average, and is the quickest that does" {
   var planner = Planner {}, model = Model {}
-  for view in every_view() {
+  for view in every_view(each(Temper.all)) {
     hers = model.average_after(view, planner.best_plan(view).move)
     best = model.best_average(view)
     expect (hers.pearls - best.pearls).abs() < rounding_error
@@ -156,13 +157,14 @@ test "in every view, her move wins the most pearls on average, and is the quicke
   }
 }
 
-fn self_play(count: Size) -> List<Crossing> {
+// She has read his temper rightly.
+fn self_play(temper: Temper, count: Size) -> List<Crossing> {
   var rng = random.new(2), planner = Planner {}
   List.filled_by(count, _ => {
-    var crossing = Crossing.new(Deal.roll(edit rng))
+    var crossing = Crossing.new(Deal.roll(edit rng), temper)
     while crossing.turn is some(role) {
       match role {
-        :monkey => crossing.show(monkey.choose(crossing.deal, :haggler, crossing.view))
+        :monkey => crossing.show(monkey.choose(crossing.deal, temper, crossing.view))
         :crocodile => crossing.move(planner.best_plan(crossing.view).move)
       }
     }
@@ -172,7 +174,7 @@ fn self_play(count: Size) -> List<Crossing> {
 }
 
 test "when she says 70%, the heart is in the tree about 70% of the time" {
-  crossings = self_play(40_000)
+  crossings = self_play(each(Temper.all), 40_000)
   for tenth in 0..10 {
     alike = crossings.filter(crossing => crossing.view.odds().percent() / 10 == tenth)
     said = F64(alike.sum(crossing => crossing.view.odds().percent())) / 100.0
@@ -185,14 +187,14 @@ test "when she says 70%, the heart is in the tree about 70% of the time" {
 
 test "she wins what she planned to, which is well over the 20 pearls of a blind guess" {
   var planner = Planner {}
-  start = View.start()
+  start = View.start(each(Temper.all))
   pearls = replies(start).sum(reply => {
     reply.weight * planner.best_plan(start.after_showing(reply.shown)).outlook.pearls
   })
 
   planned = F64(pearls) / F64(start.odds().tree + start.odds().chest)
 
-  crossings = self_play(40_000)
+  crossings = self_play(start.reading, 40_000)
   won = crossings.sum(crossing => crossing.score(:crocodile) else panic("they've landed"))
   expect (F64(won) / 40_000.0 - planned).abs() < 0.4
   expect planned > 26.0

@@ -4,7 +4,7 @@ import ./deal { Deal }
 import ./river {
   Move, View, daylight, escape_prize, question_price, right_shore_prize, strokes_to_shore,
 }
-import ./silence { Pressure }
+import ./silence { Pressure, Temper }
 
 pub type Role = monkey | crocodile
 
@@ -54,12 +54,12 @@ pub type Crossing {
 pub type BadShow = not_held | already_shown
 pub type OutOfTurn {}
 
-pub fn Crossing.new(deal: Deal) -> Crossing {
-  // Every crossing looks the same at the start.
-  claim result.view == View.start() and result.pearls_paid == 0
+pub fn Crossing.new(deal: Deal, reading: Temper) -> Crossing {
+  // Every crossing looks the same at the start, but for her reading.
+  claim result.view == View.start(reading) and result.pearls_paid == 0
   claim result.deal == deal and result.turn == :monkey and result.steps.is_empty()
 
-  Crossing { deal, view: View.start(), turn: :monkey, pearls_paid: 0, steps: [] }
+  Crossing { deal, view: View.start(reading), turn: :monkey, pearls_paid: 0, steps: [] }
 }
 
 // The monkey's turn.
@@ -99,7 +99,7 @@ pub fn Crossing.show(edit self, shown: [Card]) {
   }
 
   claim @deal == old @deal and @pearls_paid == old @pearls_paid
-  claim @view.moves_left == old @view.moves_left
+  claim @view.moves_left == old @view.moves_left and @view.reading == old @view.reading
   claim if fails { identical(self, old self) }
 
   if @turn != :monkey { fail OutOfTurn {} }
@@ -132,7 +132,7 @@ pub fn Crossing.move(edit self, move: Move) {
   // She pays for a question, and for nothing else.
   claim @pearls_paid
     == old @pearls_paid + if succeeds and move is :ask(_) { question_price } else { 0 }
-  claim @deal == old @deal
+  claim @deal == old @deal and @view.reading == old @view.reading
   claim if fails { identical(self, old self) }
 
   if @turn != :crocodile { fail OutOfTurn {} }

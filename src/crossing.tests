@@ -5,7 +5,10 @@ const no_beat = Card { topic: :pulse, lean: :strong_tree }
 const doubts = Card { topic: :parrot, lean: :mild_chest }
 
 fn start(heart: Place = :tree) -> Crossing {
-  Crossing.new(Deal { heart, draws: [:strong_tree, none, none, :mild_chest], nerves: [0; 4] })
+  Crossing.new(
+    Deal { heart, draws: [:strong_tree, none, none, :mild_chest], nerves: [0; 4] },
+    :haggler,
+  )
 }
 
 test "a forged card is refused, along with the real one beside it" {
@@ -13,13 +16,13 @@ test "a forged card is refused, along with the real one beside it" {
   forged =
     each(Card { topic: :parrot, lean: :strong_tree }, Card { topic: :gaze, lean: :mild_tree })
   expect crossing.show([no_beat, forged]) fails BadShow.not_held
-  expect crossing.view == View.start()
+  expect crossing.view == View.start(:haggler)
 }
 
 test "a card can't be counted twice" {
   var crossing = start()
   crossing.show([no_beat, no_beat])
-  expect crossing.view == View.start().after_showing([no_beat])
+  expect crossing.view == View.start(:haggler).after_showing([no_beat])
   crossing.move(:ask(:gaze))
   expect crossing.show([no_beat]) fails BadShow.already_shown
 }
@@ -63,7 +66,7 @@ test "whatever she tries, she makes five moves at most, and can always land" (
   deal: Deal,
   tries: List<Move>,
 ) {
-  var crossing = Crossing.new(deal), made = 0
+  var crossing = Crossing.new(deal, :haggler), made = 0
   landing = List.filled(5, Move.swim(:den)) + List.filled(5, Move.swim(:tree))
   for move in tries + landing {
     if crossing.turn == :monkey { crossing.show([]) }

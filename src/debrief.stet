@@ -13,7 +13,7 @@ fn monkey_beats(before: View, shown: [Card], after: View) -> List<Beat> {
   var beats = List<Beat>(), clues = before.clues
   for card in shown {
     clues[Int(card.topic)] = :shown(card.lean)
-    beats.push(Beat { label: "Shown: {card.text()}", odds: odds.of_clues(clues) })
+    beats.push(Beat { label: "Shown: {card.text()}", odds: odds.of_clues(before.reading, clues) })
   }
 
   pressed = Topic.all.filter(topic => after.clue(topic) != clues[Int(topic)])
@@ -26,7 +26,7 @@ fn monkey_beats(before: View, shown: [Card], after: View) -> List<Beat> {
 }
 
 fn beats(crossing: Crossing) -> List<Beat> {
-  var view = View.start()
+  var view = View.start(crossing.view.reading)
   var all: List<Beat> = [Beat { label: "Before a word", odds: view.odds() }]
   for step in crossing.steps {
     match step.action {
@@ -45,9 +45,9 @@ fn beats(crossing: Crossing) -> List<Beat> {
 // What she'd have thought if she had seen his whole hand. A blank is as common in either deck, so
 // it weighs the same as a topic that she hasn't heard about.
 fn face_up_odds(crossing: Crossing) -> Odds {
-  var clues: Clues = View.start().clues
+  var clues: Clues = View.start(crossing.view.reading).clues
   for card in crossing.deal.hand() { clues[Int(card.topic)] = :shown(card.lean) }
-  odds.of_clues(clues)
+  odds.of_clues(crossing.view.reading, clues)
 }
 
 // The bar has a mark for each 5%, and a line where the odds are even.

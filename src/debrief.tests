@@ -1,6 +1,7 @@
 import ./deal { Deal }
 import ./monkey
 import ./river { Move }
+import ./silence { Temper }
 
 test "the secrets and the changing odds are laid out" {
   deal = Deal {
@@ -9,7 +10,7 @@ test "the secrets and the changing odds are laid out" {
     nerves: [0; 4],
   }
 
-  var crossing = Crossing.new(deal)
+  var crossing = Crossing.new(deal, :haggler)
   crossing.show([])
   crossing.move(:ask(:gaze))
   crossing.show([Card { topic: :pulse, lean: :strong_tree }])
@@ -38,7 +39,7 @@ test "the secrets and the changing odds are laid out" {
 
 test "cards that are shown together move the odds one at a time" {
   deal = Deal { heart: :tree, draws: [:strong_tree, :mild_tree, none, none], nerves: [0; 4] }
-  var crossing = Crossing.new(deal)
+  var crossing = Crossing.new(deal, :haggler)
   for shown in [deal.hand(), []] {
     crossing.show(shown)
     crossing.move(:swim(:tree))
@@ -62,14 +63,27 @@ test "cards that are shown together move the odds one at a time" {
 
 test "at each of her moves, the chart's latest odds are the ones that she had" (
   deal: Deal,
+  temper: Temper,
+  reading: Temper,
   tries: List<Move>,
 ) {
-  var crossing = Crossing.new(deal)
+  var crossing = Crossing.new(deal, reading)
   for move in tries {
-    if crossing.turn == :monkey { crossing.show(monkey.choose(deal, :haggler, crossing.view)) }
+    if crossing.turn == :monkey { crossing.show(monkey.choose(deal, temper, crossing.view)) }
     expect beats(crossing).filter_map(beat => beat.odds).last() == crossing.view.odds()
     crossing.move(move) catch _ {}
   }
+}
+
+test "a card that's shown after a silence is charted by her reading too" {
+  deal = Deal { heart: :tree, draws: [none, none, none, :strong_tree], nerves: [0; 4] }
+  var crossing = Crossing.new(deal, :boaster)
+  crossing.show([])
+  crossing.move(:swim(:den))
+  crossing.show(deal.hand())
+
+  // The card's x2.67 takes the place of one of the silences, beside x0.73, x0.77 and x0.77.
+  expect beats(crossing).filter_map(beat => beat.odds?.percent()) == [50, 24, 54, 51]
 }
 
 test "a bar can be empty or full" {

@@ -1,9 +1,10 @@
 // The best that the monkey could have done with his hand. The computer's crocodile always answers
-// a view in the same way, so each hand is a puzzle with an exact solution.
+// a view in the same way, so each hand and reading make a puzzle with an exact solution.
 import ./cards { Card }
 import ./crocodile
 import ./crossing { Crossing }
 import ./deal { Deal }
+import ./silence { Temper }
 
 // Each choice of cards to show, beginning with silence.
 fn choices(crossing: Crossing) -> List<List<Card>> {
@@ -45,8 +46,8 @@ fn script(ended: Crossing) -> List<Text> {
   })
 }
 
-pub fn advice(deal: Deal, won: Int) -> Text {
-  best = best_ending(Crossing.new(deal))
+pub fn advice(deal: Deal, reading: Temper, won: Int) -> Text {
+  best = best_ending(Crossing.new(deal, reading))
   if pearls(best) == 0 {
     return "No monkey could have talked his way out with that hand.\n"
   }

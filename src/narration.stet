@@ -4,6 +4,7 @@ import ./cards { Card, Place, Topic }
 import ./deal { Deal }
 import ./odds { Clue }
 import ./river { BadMove, Move, Position, Shore, View, strokes_to_shore }
+import ./silence { Temper }
 
 table question(topic: Topic) -> Str {
   :pulse  => "Give me your wrist, little one. What would I feel?"
@@ -87,7 +88,9 @@ fn river(view: View, pearls_paid: Int) -> Text {
     + warning(view)
 }
 
-fn worth(topic: Topic, clue: Clue) -> Text { odds.of_clue(topic, clue).factor() }
+fn worth(reading: Temper, topic: Topic, clue: Clue) -> Text {
+  odds.of_clue(reading, topic, clue).factor()
+}
 
 pub fn indented_table(rows: [List<Text>], alignments: [unicode.Align]) -> Text {
   unicode.format_table(rows, alignments).lines().map(line => "  {line.trim_end()}\n").join("")
@@ -98,18 +101,24 @@ pub fn monkey_board(deal: Deal, view: View, pearls_paid: Int) -> Text {
   var rows: List<List<Text>> = [["", "your hand", "if shown", "if silent", ""]]
   for topic in Topic.all {
     pressure = view.pressure(topic)
-    silence = worth(topic, :silent(pressure))
+    silence = worth(view.reading, topic, :silent(pressure))
     note = if pressure is :calm { "" } else { pressure.name }
     rows.push(match deal.card_on(topic) {
       none => [topic.name, "(a blank)", "-", silence, note]
       some(card) if view.clue(topic) is :shown(_) => [
         topic.name,
         card.text(),
-        worth(topic, :shown(card.lean)),
+        worth(view.reading, topic, :shown(card.lean)),
         "-",
         "shown",
       ]
-      some(card) => [topic.name, card.text(), worth(topic, :shown(card.lean)), silence, note]
+      some(card) => [
+        topic.name,
+        card.text(),
+        worth(view.reading, topic, :shown(card.lean)),
+        silence,
+        note,
+      ]
     })
   }
 
@@ -136,7 +145,7 @@ pub fn crocodile_board(view: View, pearls_paid: Int) -> Text {
       :silent(:asked) => "(silent, though asked)"
     }
 
-    rows.push([topic.name, known, worth(topic, clue)])
+    rows.push([topic.name, known, worth(view.reading, topic, clue)])
   }
 
   "\n{river(view, pearls_paid)}\n{indented_table(rows, [:left, :left, :right])}\n"

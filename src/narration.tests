@@ -6,8 +6,8 @@ import ./silence { Pressure, still_hidden }
 data Round { picks: [Bool; 4], move: Move }
 
 // The crossing as it stands before each turn.
-fn turns_of(deal: Deal, rounds: [Round]) -> List<Crossing> {
-  var crossing = Crossing.new(deal), turns = List<Crossing>()
+fn turns_of(deal: Deal, reading: Temper, rounds: [Round]) -> List<Crossing> {
+  var crossing = Crossing.new(deal, reading), turns = List<Crossing>()
   for round in rounds {
     if crossing.turn == :monkey {
       turns.push(crossing)
@@ -35,27 +35,28 @@ fn multiplier(weigh: fn(Place) -> Int) -> Text {
 
 fn card_worth(card: Card) -> Text { multiplier(heart => card.copies(heart)) }
 
-fn silence_worth(topic: Topic, pressure: Pressure) -> Text {
+fn silence_worth(reading: Temper, topic: Topic, pressure: Pressure) -> Text {
   multiplier(heart => {
     10 * topic.blanks(heart) + Lean.all.sum(
-      lean => Card { topic, lean }.copies(heart) * still_hidden(:haggler, lean, pressure)
+      lean => Card { topic, lean }.copies(heart) * still_hidden(reading, lean, pressure)
     )
   })
 }
 
 test "the crocodile's board has each shown card and each silence, at its published worth" (
   deal: Deal,
+  reading: Temper,
   rounds: List<Round>,
 ) {
-  for crossing in turns_of(deal, rounds).filter(crossing => crossing.turn == :crocodile) {
+  for crossing in turns_of(deal, reading, rounds).filter(crossing => crossing.turn == :crocodile) {
     expected = Topic.all.map(topic => match crossing.view.clue(topic) {
       :shown(_) => {
         card = deal.card_on(topic) else panic("no card is forged")
         "{topic.name} {card.text()} {card_worth(card)}"
       }
-      :silent(:calm) => "{topic.name} (silent) {silence_worth(topic, :calm)}"
+      :silent(:calm) => "{topic.name} (silent) {silence_worth(reading, topic, :calm)}"
       :silent(pressure) =>
-        "{topic.name} (silent, though {pressure.name}) {silence_worth(topic, pressure)}"
+        "{topic.name} (silent, though {pressure.name}) {silence_worth(reading, topic, pressure)}"
     })
 
     expect topic_rows(crocodile_board(crossing.view, crossing.pearls_paid)) == expected
@@ -64,9 +65,10 @@ test "the crocodile's board has each shown card and each silence, at its publish
 
 test "the monkey's board has his hand, and what she will count if he stays silent" (
   deal: Deal,
+  reading: Temper,
   rounds: List<Round>,
 ) {
-  for crossing in turns_of(deal, rounds).filter(crossing => crossing.turn == :monkey) {
+  for crossing in turns_of(deal, reading, rounds).filter(crossing => crossing.turn == :monkey) {
     var silent = copy crossing
     silent.show([])
     expected = Topic.all.map(topic => {
@@ -77,8 +79,8 @@ test "the monkey's board has his hand, and what she will count if he stays silen
 
       if_silent: Text = match silent.view.clue(topic) {
         :shown(_) => "- shown"
-        :silent(:calm) => silence_worth(topic, :calm)
-        :silent(pressure) => "{silence_worth(topic, pressure)} {pressure.name}"
+        :silent(:calm) => silence_worth(reading, topic, :calm)
+        :silent(pressure) => "{silence_worth(reading, topic, pressure)} {pressure.name}"
       }
 
       "{topic.name} {held} {if_silent}"
@@ -89,7 +91,7 @@ test "the monkey's board has his hand, and what she will count if he stays silen
 }
 
 test "the river shows which shore they're beside" {
-  start = View.start()
+  start = View.start(:haggler)
   expect river(start.after_move(:swim(:den)), 0)
     == "  DEN |~~=@=~~~~~.~~~~~~.~~~| TREE   4 moves till dark, 0 pearls paid\n"
   expect river(start.after_move(:swim(:tree)), 1)
@@ -111,7 +113,7 @@ test "a question is told by its own topic" {
     (Topic.gaze, "eyes"),
     (Topic.parrot, "parrot"),
   )
-  view = View.start().after_move(:ask(topic))
+  view = View.start(:haggler).after_move(:ask(topic))
   expect her_move(:ask(topic), view).contains(word) and your_move(:ask(topic), view).contains(word)
 }
 

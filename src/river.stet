@@ -1,7 +1,7 @@
 // All that both players can see. This module knows nothing of the heart or the hand.
 import ./cards { Card, Place, Topic }
 import ./odds { Clue, Clues, Odds }
-import ./silence { Pressure }
+import ./silence { Pressure, Temper }
 
 pub table Shore | stroke: Int | right_for: Place {
   den           | -1          | :chest
@@ -27,6 +27,8 @@ pub type Position = Int where -strokes_to_shore <= it <= strokes_to_shore
 pub type MovesLeft = Int where 0 <= it <= daylight
 
 pub type View {
+  // The temper that she takes him for, all through the crossing. It needn't be his real one.
+  pub readonly reading: Temper,
   pub readonly clues: Clues,
   pub readonly position: Position,
   pub readonly moves_left: MovesLeft,
@@ -36,18 +38,18 @@ pub type View {
   // There's always time to reach a shore.
   claim strokes_to_shore - @position.abs() <= @moves_left
 
-pub fn View.start() -> View {
-  View { clues: [:silent(:unheard); 4], position: 0, moves_left: daylight, question: none }
+pub fn View.start(reading: Temper) -> View {
+  View { reading, clues: [:silent(:unheard); 4], position: 0, moves_left: daylight, question: none }
 }
 
 pub fn View.clue(self, topic: Topic) -> Clue { @clues[Int(topic)] }
 
 // The odds that she acts on.
 pub fn View.odds(self) -> Odds {
-  claim result.tree == odds.weight_of_every_hand(@clues, :tree)
-  claim result.chest == odds.weight_of_every_hand(@clues, :chest)
+  claim result.tree == odds.weight_of_every_hand(@reading, @clues, :tree)
+  claim result.chest == odds.weight_of_every_hand(@reading, @clues, :chest)
 
-  odds.of_clues(@clues)
+  odds.of_clues(@reading, @clues)
 }
 
 pub fn View.strokes_to(self, shore: Shore) -> Int { strokes_to_shore - @position * shore.stroke }
@@ -94,7 +96,7 @@ pub fn View.legal_moves(self) -> List<Move> {
 pub fn View.after_move(self, move: Move) -> View {
   require @refusal(move) is none
   claim result.moves_left == @moves_left - 1
-  claim result.clues == @clues
+  claim result.clues == @clues and result.reading == @reading
 
   match move {
     :ask(topic) => View { ..self, moves_left: @moves_left - 1, question: topic }

@@ -1,6 +1,6 @@
 // Makes the moves against a monkey who never shows a card.
 fn after_silence(moves: [Move]) -> View {
-  var view = View.start().after_showing([])
+  var view = View.start(:haggler).after_showing([])
   for move in moves { view = view.after_move(move).after_showing([]) }
   view
 }
@@ -25,7 +25,7 @@ test "she can turn back only while there's time to land" {
 
 test "she can't pay for a question that would tell her nothing new" {
   expect after_silence([:ask(:pulse)]).refusal(:ask(:pulse)) == :already_asked
-  view = View.start().after_showing([Card { topic: :gaze, lean: :mild_tree }])
+  view = View.start(:haggler).after_showing([Card { topic: :gaze, lean: :mild_tree }])
   expect view.refusal(:ask(:gaze)) == :already_shown
 }
 
@@ -46,5 +46,5 @@ test "a question doesn't move the odds until he has had his turn" {
 test "a card that's shown late takes the place of his silence" {
   card = Card { topic: :pulse, lean: :strong_tree }
   late = after_silence([:ask(:pulse)]).after_move(:swim(:tree)).after_showing([card])
-  expect late.clues == View.start().after_showing([card]).clues
+  expect late.clues == View.start(:haggler).after_showing([card]).clues
 }

@@ -46,7 +46,9 @@ pub fn card_frequencies() -> Text {
       card = Card { topic, lean }
       in_tree = card.copies(:tree)
       in_chest = card.copies(:chest)
-      worth = odds.of_clue(topic, :shown(lean)).factor()
+
+      // A shown card is worth the same under every reading.
+      worth = odds.of_clue(:haggler, topic, :shown(lean)).factor()
       rows.push([topic.name, card.text(), lean.text, "{in_tree}", "{in_chest}", worth])
     }
 
@@ -90,7 +92,7 @@ pub fn model_of_silence() -> Text {
     "silence on",
     Topic.all,
     topic => topic.name,
-    (topic, pressure) => { odds.of_clue(topic, :silent(pressure)).factor() },
+    (topic, pressure) => { odds.of_clue(:haggler, topic, :silent(pressure)).factor() },
   )
 
   """

@@ -22,7 +22,7 @@ fn self_play(deal: Deal) -> Crossing {
     is_computers_turn(deal, view_after(result.steps[..at]), step)
   }
 
-  var crossing = Crossing.new(deal)
+  var crossing = Crossing.new(deal, :haggler)
   while crossing.turn is some(role) {
     decreases 2 * crossing.view.moves_left + if crossing.turn == :monkey { 1 } else { 0 }
     invariant crossing.view == view_after(crossing.steps)
@@ -67,7 +67,7 @@ pub fn verdict(total: Score) -> Text {
 }
 
 spec fn view_after(steps: [Step]) -> View {
-  if steps.last() is some(step) { step.view } else { View.start() }
+  if steps.last() is some(step) { step.view } else { View.start(:haggler) }
 }
 
 spec fn is_computers_turn(deal: Deal, before: View, step: Step) -> Bool {

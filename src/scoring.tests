@@ -1,7 +1,7 @@
 test "the computer's score comes from its own play of the same deal" {
   // He has only blanks. The computer asks twice and takes him to the den, and this player just
   // swims for the tree.
-  var crossing = Crossing.new(Deal { heart: :tree, draws: [none; 4], nerves: [0; 4] })
+  var crossing = Crossing.new(Deal { heart: :tree, draws: [none; 4], nerves: [0; 4] }, :haggler)
   for _ in 0..2 {
     crossing.show([])
     crossing.move(:swim(:tree))

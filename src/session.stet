@@ -31,7 +31,7 @@ pub type Session {
 // A deal depends only on the seed and the crossing's number, and not on how anyone has played.
 fn new_crossing(seed: Int, number: Int) -> Crossing {
   var rng = random.stream(seed, number)
-  Crossing.new(Deal.roll(edit rng))
+  Crossing.new(Deal.roll(edit rng), :haggler)
 }
 
 pub fn Session.new(role: Role, seed: Int, length: Length) -> Session {
@@ -211,7 +211,10 @@ fn Session.finish_round(edit self) -> Text {
   @is_over = @number == @length
 
   var story = "{narration.ending(@crossing.deal.heart, shore)}\n\n{debrief.text(@crossing)}\n"
-  if @role is :monkey { story += hindsight.advice(@crossing.deal, score.player) }
+  if @role is :monkey {
+    story += hindsight.advice(@crossing.deal, @crossing.view.reading, score.player)
+  }
+
   story += scoring.report(score, @total)
   if @is_over { story += "\n" + scoring.verdict(@total) + @replay_hint() }
   story

@@ -6,7 +6,7 @@ import ./statistics { are_independent, is_plausible }
 const mixed = Deal { heart: :chest, draws: [:strong_tree, none, none, :mild_chest], nerves: [0; 4] }
 
 fn session_with(role: Role, deal: Deal) -> Session {
-  Session { role, seed: 0, length: 1, crossing: Crossing.new(deal) }
+  Session { role, seed: 0, length: 1, crossing: Crossing.new(deal, :haggler) }
 }
 
 test "the monkey is told his secret and his hand" {
@@ -353,7 +353,8 @@ fn check_report(reply: Str, session: Session, edit total: Score) {
       + " In all: {total.player} to {total.computer}.\n"
   )
   expect reply.contains(debrief.text(crossing))
-  expect reply.contains(hindsight.advice(crossing.deal, score.player)) == (session.role is :monkey)
+  expect reply.contains(hindsight.advice(crossing.deal, crossing.view.reading, score.player))
+    == (session.role is :monkey)
   expect reply.contains(scoring.verdict(total)) == (session.number == session.length)
 }
 

@@ -23,7 +23,7 @@ fn shows_the_same(one: Crossing, other: Crossing, view: View) -> Bool {
 fn start_alike(role: Role, one: Crossing, other: Crossing) -> Bool {
   match role {
     :monkey => one.deal == other.deal
-    :crocodile => shows_the_same(one, other, View.start())
+    :crocodile => shows_the_same(one, other, one.view)
   }
 }
 
