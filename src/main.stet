@@ -5,17 +5,19 @@ import ./commands
 import ./crossing { Role }
 import ./rulebook
 import ./session { Length, Session }
+import ./temper_option { TemperOption }
 
 // A persuasion duel between a monkey and a crocodile.
 data Options {
   role: Role?,            // the role to play. You're asked if it's left out
   crossings: Length = 5,  // the number of crossings in the match
   seed: Int?,             // deal the same cards as another game with this seed
+  temper: TemperOption?,  // how the computer's monkey plays. With it, the crocodile learns
   rules: Bool,            // print the rules, and don't play
 }
 
 Options is cli.Cli {
-  role as "--as", crossings as "--crossings N", seed as "--seed N"
+  role as "--as", crossings as "--crossings N", seed as "--seed N", temper as "--temper"
 }
 
 fn print_lines(text: Str) {
@@ -39,13 +41,13 @@ fn ask_role(edit input: io.Reader) -> Role? {
 }
 
 fn play(options: Options) {
-  print_lines(rulebook.introduction())
+  print_lines(rulebook.introduction() + rulebook.mention_of_tempers)
   var input = io.stdin()
   role = options.role else ask_role(edit input) else return
 
   // Each ending reveals about nine bits of the seed, so a short one could be found in mid-match.
   seed = options.seed else Random.below(Int.max_value())
-  var session = Session.new(role, seed, options.crossings)
+  var session = Session.new(role, seed, options.crossings, options.temper)
   print_lines(session.open())
   while not session.is_over { print_lines(session.respond(read_line(edit input))) }
 }

@@ -120,3 +120,39 @@ test "a bad option is refused" with scenarios {
     expect result.stdout == ""
   })
 }
+
+test "a wrong temper plays nothing, and is told the four names" with scenarios {
+  with_game(() => {
+    result = run_command("--temper sly", input: "monkey\n")
+    expect result.exit_code == 2
+    expect result.stdout == ""
+    expect ["haggler", "boaster", "coward", "secret"].all(name => result.stderr.contains(name))
+  })
+}
+
+test "without the option, only one line of the opening mentions tempers" with scenarios {
+  with_game(() => {
+    options = "--as {each("monkey", "crocodile")} --crossings 3 --seed 1"
+    stdout = run_command(options, input: "model\n" + curious_play).stdout
+    expect stdout.starts_with(rulebook.introduction() + "With --temper, ")
+    expect stdout.count("temper") == 1
+    expect not ["haggler", "boaster", "coward", "marks"].any(word => stdout.contains(word))
+  })
+}
+
+test "a secret temper is told just before the hint, and naming it plays the same match"
+    with scenarios {
+  with_game(() => {
+    seed = each(10..14)
+    options = "--as {each("monkey", "crocodile")} --crossings 3 --seed {seed} --temper"
+    input = each(Text("quit\n"), "den\nden\nquit\n", curious_play)
+    temper = temper_option.temper(:secret, seed).name
+    hint = "To play these deals again, use --seed {seed} --temper"
+    played = run_command("{options} {temper}", input: input).stdout
+        .strip_suffix("{hint} {temper}\n")
+      else panic("the hint comes last")
+    expect not played.contains("The computer's monkey was")
+    expect run_command("{options} secret", input: input).stdout
+      == "{played}The computer's monkey was a {temper}.\n{hint} secret\n"
+  })
+}

@@ -28,6 +28,9 @@ pub fn introduction() -> Text {
     """
 }
 
+pub const mention_of_tempers: Str =
+  "With --temper, the monkey has habits, and the crocodile learns to read them.\n"
+
 fn the_river() -> Text {
   """
     THE RIVER

@@ -5,6 +5,7 @@ import ./crossing { Crossing, Role, Step }
 import ./deal { Deal }
 import ./monkey
 import ./river { View }
+import ./silence { Temper }
 
 pub data Score { player: Int = 0, computer: Int = 0 }
 
@@ -12,14 +13,14 @@ pub fn Score.plus(self, other: Score) -> Score {
   Score { player: @player + other.player, computer: @computer + other.computer }
 }
 
-fn self_play(deal: Deal) -> Crossing {
+fn self_play(deal: Deal, temper: Temper) -> Crossing {
   // The computer's own crossing always ends, and on a shore.
   claim terminates
   claim result.deal == deal and result.view.shore() is not none
 
   // It plays both roles just as it does against a player, so its crocodile can't peek at the deal.
   claim every at, step in result.steps {
-    is_computers_turn(deal, view_after(result.steps[..at]), step)
+    is_computers_turn(deal, temper, view_after(result.steps[..at]), step)
   }
 
   var crossing = Crossing.new(deal, :haggler)
@@ -29,7 +30,7 @@ fn self_play(deal: Deal) -> Crossing {
 
     {
       match role {
-        :monkey => crossing.show(monkey.choose(deal, :haggler, crossing.view))
+        :monkey => crossing.show(monkey.choose(deal, temper, crossing.view))
         :crocodile => crossing.move(crocodile.choose(crossing.view))
       }
     } catch _ {
@@ -40,16 +41,16 @@ fn self_play(deal: Deal) -> Crossing {
   crossing
 }
 
-pub fn of_crossing(crossing: Crossing, role: Role) -> Score {
+pub fn of_crossing(crossing: Crossing, temper: Temper, role: Role) -> Score {
   require crossing.turn is none
 
   // The score to beat is the computer's own, in the same role and with the same deal.
   claim crossing.score(role) == result.player
-  claim self_play(crossing.deal).score(role) == result.computer
+  claim self_play(crossing.deal, temper).score(role) == result.computer
 
   Score {
     player: crossing.score(role) else panic("they've landed"),
-    computer: self_play(crossing.deal).score(role) else panic("self-play ends ashore"),
+    computer: self_play(crossing.deal, temper).score(role) else panic("self-play ends ashore"),
   }
 }
 
@@ -70,9 +71,9 @@ spec fn view_after(steps: [Step]) -> View {
   if steps.last() is some(step) { step.view } else { View.start(:haggler) }
 }
 
-spec fn is_computers_turn(deal: Deal, before: View, step: Step) -> Bool {
+spec fn is_computers_turn(deal: Deal, temper: Temper, before: View, step: Step) -> Bool {
   match step.action {
-    :show(shown) => shown == monkey.choose(deal, :haggler, before)
+    :show(shown) => shown == monkey.choose(deal, temper, before)
     :move(move) => before.shore() is none and move == crocodile.choose(before)
   }
 }

@@ -7,8 +7,8 @@ test "the computer's score comes from its own play of the same deal" {
     crossing.move(:swim(:tree))
   }
 
-  expect of_crossing(crossing, :crocodile) == Score { player: 40, computer: -2 }
-  expect of_crossing(crossing, :monkey) == Score { player: 5, computer: 0 }
+  expect of_crossing(crossing, :haggler, :crocodile) == Score { player: 40, computer: -2 }
+  expect of_crossing(crossing, :haggler, :monkey) == Score { player: 5, computer: 0 }
 }
 
 test "the verdict goes by the totals" {

@@ -14,6 +14,8 @@ import ./narration
 import ./river { Move, View }
 import ./rulebook
 import ./scoring { Score }
+import ./silence { Temper }
+import ./temper_option { TemperOption }
 
 pub type Length = Int where it >= 1, "must be at least 1"
 
@@ -21,6 +23,9 @@ pub type Session {
   role: Role,
   seed: Int,
   length: Length,
+  option: TemperOption?,
+  // How the computer's monkey plays. The computer's crocodile is never given it.
+  temper: Temper,
   // The crossing that's under way or has just ended, and its number, from 1.
   crossing: Crossing,
   number: Int = 1,
@@ -34,15 +39,17 @@ fn new_crossing(seed: Int, number: Int) -> Crossing {
   Crossing.new(Deal.roll(edit rng), :haggler)
 }
 
-pub fn Session.new(role: Role, seed: Int, length: Length) -> Session {
+pub fn Session.new(role: Role, seed: Int, length: Length, option: TemperOption? = none) -> Session {
   claim result.number == 1 and result.crossing.deal == new_crossing(seed, 1).deal
+  claim result.option == option and result.temper == temper_option.temper(option, seed)
 
-  Session { role, seed, length, crossing: new_crossing(seed, 1) }
+  temper = temper_option.temper(option, seed)
+  Session { role, seed, length, option, temper, crossing: new_crossing(seed, 1) }
 }
 
 // Call this once, before the first `respond`.
 pub fn Session.open(edit self) -> Text {
-  claim @crossing.deal == old @crossing.deal
+  claim @crossing.deal == old @crossing.deal and @temper == old @temper
 
   // It leaves the player with the next turn.
   claim if old @crossing.turn == :monkey { @crossing.turn == @role }
@@ -51,11 +58,11 @@ pub fn Session.open(edit self) -> Text {
 }
 
 fn Session.set_out(edit self) -> Text {
-  // The computer's monkey takes his first turn by the model of silence too.
+  // The computer's monkey takes his first turn by his temper's table too.
   claim if @role is :crocodile {
     @crossing.steps.last() is some(step)
       and step.action is :show(shown)
-      and shown == monkey.choose(@crossing.deal, :haggler, old @crossing.view)
+      and shown == monkey.choose(@crossing.deal, @temper, old @crossing.view)
   }
 
   scene = match @role {
@@ -90,6 +97,9 @@ pub fn Session.respond(edit self, line: Str) -> Text {
   spec command = commands.parse(line, old @role)
   spec before = old @crossing
 
+  // The computer's monkey keeps one temper all match.
+  claim @option == old @option and @temper == old @temper
+
   // A deal lasts until its crossing is over, and the next one goes by the seed and its number.
   claim @role == old @role and @seed == old @seed and @length == old @length
   claim if @number == old @number {
@@ -118,8 +128,10 @@ pub fn Session.respond(edit self, line: Str) -> Text {
   }
 
   // A legal turn is played as it was typed, and silence is always one.
-  claim if is_legal_turn(before, command) { is_round(before, command, @crossing) }
-  claim if before.turn == :monkey and command == :show([]) { is_round(before, command, @crossing) }
+  claim if is_legal_turn(before, command) { is_round(before, @temper, command, @crossing) }
+  claim if before.turn == :monkey and command == :show([]) {
+    is_round(before, @temper, command, @crossing)
+  }
 
   reply: Text = match commands.parse(line, @role) {
     none => "I didn't follow that. Type help for the commands.\n"
@@ -134,7 +146,7 @@ pub fn Session.respond(edit self, line: Str) -> Text {
     some(:help) => "\n{rulebook.commands}\n"
     some(:quit) => {
       @is_over = true
-      "You leave the river.\n" + @replay_hint()
+      "You leave the river.\n" + @parting_words()
     }
   }
 
@@ -159,7 +171,7 @@ fn refusal_to_show(crossing: Crossing, topics: [Topic]) -> Text? {
 fn Session.show(edit self, topics: [Topic]) -> Text {
   spec before = old @crossing
   claim if can_show(before, topics) {
-    before.turn == :monkey and is_round(before, :show(copy topics), @crossing)
+    before.turn == :monkey and is_round(before, @temper, :show(copy topics), @crossing)
   } else {
     identical(self, old self)
   }
@@ -180,7 +192,7 @@ fn Session.show(edit self, topics: [Topic]) -> Text {
 fn Session.move(edit self, move: Move) -> Text {
   spec before = old @crossing
   claim if before.view.refusal(move) is none {
-    before.turn == :crocodile and is_round(before, :move(move), @crossing)
+    before.turn == :crocodile and is_round(before, @temper, :move(move), @crossing)
   } else {
     identical(self, old self)
   }
@@ -198,7 +210,7 @@ fn Session.move(edit self, move: Move) -> Text {
 }
 
 fn Session.computer_shows(edit self) -> Text {
-  shown = monkey.choose(@crossing.deal, :haggler, @crossing.view)
+  shown = monkey.choose(@crossing.deal, @temper, @crossing.view)
   @crossing.show(shown) catch _ { panic("the computer shows only unshown cards that it holds") }
   narration.his_cards(shown)
 }
@@ -206,7 +218,7 @@ fn Session.computer_shows(edit self) -> Text {
 // Shows the board for the next turn, or tells how the crossing ended.
 fn Session.finish_round(edit self) -> Text {
   shore = @crossing.view.shore() else return @board()
-  score = scoring.of_crossing(@crossing, @role)
+  score = scoring.of_crossing(@crossing, @temper, @role)
   @total = @total.plus(score)
   @is_over = @number == @length
 
@@ -216,7 +228,7 @@ fn Session.finish_round(edit self) -> Text {
   }
 
   story += scoring.report(score, @total)
-  if @is_over { story += "\n" + scoring.verdict(@total) + @replay_hint() }
+  if @is_over { story += "\n" + scoring.verdict(@total) + @parting_words() }
   story
 }
 
@@ -226,8 +238,13 @@ fn Session.next_crossing(edit self) -> Text {
   @set_out()
 }
 
-// The seed gives away every deal, so it's only told at the end.
-fn Session.replay_hint(self) -> Text { "To play these deals again, use --seed {@seed}\n" }
+// The seed gives away every deal, so it's only told at the end, as a secret temper is.
+fn Session.parting_words(self) -> Text {
+  hint = "To play these deals again, use --seed {@seed}"
+  option = @option else return "{hint}\n"
+  told: Text = if option is :secret { "The computer's monkey was a {@temper.name}.\n" } else { "" }
+  "{told}{hint} --temper {option.name}\n"
+}
 
 spec fn Session.is_finished(self) -> Bool { @crossing.turn is none and @number == @length }
 
@@ -235,7 +252,7 @@ spec fn is_tallied(before: Session, after: Session) -> Bool {
   opaque
   if before.is_ashore() or not after.is_ashore() { return after.total == before.total }
 
-  score = scoring.of_crossing(after.crossing, after.role)
+  score = scoring.of_crossing(after.crossing, after.temper, after.role)
   after.total.player == before.total.player + score.player
     and after.total.computer == before.total.computer + score.computer
 }
@@ -256,7 +273,7 @@ spec fn is_legal_turn(crossing: Crossing, command: Command?) -> Bool {
 
 // Whether all that has happened is the player's turn, and the computer's answer unless they've
 // landed. The computer's crocodile chooses hers from the view alone.
-spec fn is_round(before: Crossing, command: Command?, after: Crossing) -> Bool {
+spec fn is_round(before: Crossing, temper: Temper, command: Command?, after: Crossing) -> Bool {
   if not before.steps.is_prefix_of(after.steps) { return false }
 
   match (command, after.steps[before.steps.size..]) {
@@ -266,7 +283,7 @@ spec fn is_round(before: Crossing, command: Command?, after: Crossing) -> Bool {
       and answer.action == :move(crocodile.choose(turn.view))
     (some(:move(move)), [turn, answer]) => turn.action == :move(move)
       and answer.action is :show(shown)
-      and shown == monkey.choose(before.deal, :haggler, turn.view)
+      and shown == monkey.choose(before.deal, temper, turn.view)
     (some(:move(move)), [turn]) => turn.action == :move(move) and after.turn is none
     else => false
   }

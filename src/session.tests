@@ -6,7 +6,7 @@ import ./statistics { are_independent, is_plausible }
 const mixed = Deal { heart: :chest, draws: [:strong_tree, none, none, :mild_chest], nerves: [0; 4] }
 
 fn session_with(role: Role, deal: Deal) -> Session {
-  Session { role, seed: 0, length: 1, crossing: Crossing.new(deal, :haggler) }
+  Session { ..Session.new(role, 0, 1), crossing: Crossing.new(deal, :haggler) }
 }
 
 test "the monkey is told his secret and his hand" {
@@ -345,7 +345,7 @@ fn check_report(reply: Str, session: Session, edit total: Score) {
     return
   }
 
-  score = scoring.of_crossing(crossing, session.role)
+  score = scoring.of_crossing(crossing, session.temper, session.role)
   total.player += score.player
   total.computer += score.computer
   expect reply.contains(
@@ -376,4 +376,45 @@ test "hindsight goes by what he won in this crossing, and not in earlier ones" {
   var session = Session { ..session_with(:monkey, mixed), total: Score { player: 5 } }, ending = ""
   for turn in ["silent", "silent", "pulse", "silent"] { ending = session.respond(turn) }
   expect ending.contains("No monkey could have won more with that hand.\nPearls: you 7,")
+}
+
+test "the computer's monkey plays by his temper all match, from the plain game's deals" {
+  (option, temper) = each(
+    (TemperOption.haggler, Temper.haggler),
+    (TemperOption.boaster, Temper.boaster),
+    (TemperOption.coward, Temper.coward),
+  )
+  var session = Session.new(:crocodile, 11, 20, option)
+  _ = session.open()
+  for deal in deals_of(11, 20) {
+    for line in ["gaze", "den", "den"] { _ = session.respond(line) }
+    expect session.crossing.deal == deal
+
+    var view = View.start(:haggler)
+    for step in session.crossing.steps {
+      if step.action is :show(shown) { expect shown == monkey.choose(deal, temper, view) }
+      view = step.view
+    }
+
+    if not session.is_over { _ = session.respond("") }
+  }
+}
+
+test "a secret temper is each of the three a third of the time, and says nothing of any deal" {
+  tempers = List.filled_by(3000, seed => Session.new(:monkey, seed, 5, :secret).temper)
+  matches = List.filled_by(3000, seed => deals_of(seed, 5).map(deal => secrets_of(deal)))
+  for heart in Place.all {
+    seeds = List.filled_by(3000, seed => seed).filter(seed => matches[seed][0][0] == Int(heart))
+    for temper in Temper.all {
+      expect is_plausible(seeds.count(seed => tempers[seed] == temper), seeds.size, 1.0 / 3.0)
+    }
+  }
+
+  for number in 0..5 {
+    for at in 0..9 {
+      expect are_independent(
+        List.filled_by(3000, seed => (Int(tempers[seed]), matches[seed][number][at]))
+      )
+    }
+  }
 }

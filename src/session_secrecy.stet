@@ -2,10 +2,11 @@
 // true at once for games that it isn't about, so read its body to see what's proved.
 part of session
 
-// Whether two games differ at most in their seeds, hearts, hidden cards and nerves.
+// Whether two games differ at most in their seeds, tempers, hearts, hidden cards and nerves.
 fn look_alike(one: Session, other: Session) -> Bool {
   one.role == other.role
     and one.length == other.length
+    and (one.option is none) == (other.option is none)
     and one.number == other.number
     and one.total == other.total
     and one.is_over == other.is_over
@@ -15,25 +16,32 @@ fn look_alike(one: Session, other: Session) -> Bool {
     and one.crossing.steps == other.crossing.steps
 }
 
-fn shows_the_same(one: Crossing, other: Crossing, view: View) -> Bool {
-  monkey.choose(one.deal, :haggler, view) == monkey.choose(other.deal, :haggler, view)
+fn shows_the_same(one: Session, other: Session, view: View) -> Bool {
+  monkey.choose(one.crossing.deal, one.temper, view)
+    == monkey.choose(other.crossing.deal, other.temper, view)
 }
 
 // A monkey is told his own deal. A crocodile is told only the first cards that he shows.
-fn start_alike(role: Role, one: Crossing, other: Crossing) -> Bool {
-  match role {
-    :monkey => one.deal == other.deal
-    :crocodile => shows_the_same(one, other, one.view)
+fn start_alike(one: Session, other: Session) -> Bool {
+  match one.role {
+    :monkey => one.crossing.deal == other.crossing.deal
+    :crocodile => shows_the_same(one, other, one.crossing.view)
   }
 }
 
 // The first crossing's opening tells a player nothing more than that, whatever the seed.
-pub fn opening_keeps_secrets(role: Role, seed: Int, other_seed: Int, length: Length) -> Bool
-    fails nothing {
+pub fn opening_keeps_secrets(
+  role: Role,
+  seed: Int,
+  other_seed: Int,
+  length: Length,
+  option: TemperOption?,
+) -> Bool fails nothing {
   claim result
 
-  var one = Session.new(role, seed, length), other = Session.new(role, other_seed, length)
-  if not start_alike(role, one.crossing, other.crossing) { return true }
+  var one = Session.new(role, seed, length, option)
+  var other = Session.new(role, other_seed, length, option)
+  if not start_alike(one, other) { return true }
 
   one.open() == other.open() and look_alike(one, other)
 }
@@ -44,12 +52,13 @@ pub fn next_opening_keeps_secrets(edit one: Session, edit other: Session, line: 
   claim result
 
   if one.is_over or not look_alike(one, other) or not asks_for_next(one, line) { return true }
-  next = one.number + 1
-  if not start_alike(one.role, new_crossing(one.seed, next), new_crossing(other.seed, next)) {
-    return true
-  }
+  if not start_alike(dealt_again(one), dealt_again(other)) { return true }
 
   one.respond(line) == other.respond(line) and look_alike(one, other)
+}
+
+fn dealt_again(session: Session) -> Session {
+  Session { ..session, crossing: new_crossing(session.seed, session.number + 1) }
 }
 
 fn asks_for_next(session: Session, line: Str) -> Bool {
@@ -80,9 +89,7 @@ pub fn river_keeps_secrets(edit one: Session, edit other: Session, line: Str) ->
   if commands.parse(line, :crocodile) is some(:move(move))
       and one.crossing.view.refusal(move) is none {
     next = one.crossing.view.after_move(move)
-    if next.shore() is not none or not shows_the_same(one.crossing, other.crossing, next) {
-      return true
-    }
+    if next.shore() is not none or not shows_the_same(one, other, next) { return true }
   }
 
   if commands.parse(line, :crocodile) == :quit { return true }
