@@ -13,20 +13,22 @@ pub fn Score.plus(self, other: Score) -> Score {
   Score { player: @player + other.player, computer: @computer + other.computer }
 }
 
-fn self_play(deal: Deal, temper: Temper) -> Crossing {
+pub fn self_play(deal: Deal, temper: Temper, reading: Temper) -> Crossing {
   // The computer's own crossing always ends, and on a shore.
   claim terminates
   claim result.deal == deal and result.view.shore() is not none
+  claim result.view.reading == reading
 
-  // It plays both roles just as it does against a player, so its crocodile can't peek at the deal.
+  // It plays both roles just as it does against a player, so its crocodile can't peek at the deal
+  // or the temper.
   claim every at, step in result.steps {
-    is_computers_turn(deal, temper, view_after(result.steps[..at]), step)
+    is_computers_turn(deal, temper, view_after(reading, result.steps[..at]), step)
   }
 
-  var crossing = Crossing.new(deal, :haggler)
+  var crossing = Crossing.new(deal, reading)
   while crossing.turn is some(role) {
     decreases 2 * crossing.view.moves_left + if crossing.turn == :monkey { 1 } else { 0 }
-    invariant crossing.view == view_after(crossing.steps)
+    invariant crossing.view == view_after(reading, crossing.steps)
 
     {
       match role {
@@ -41,16 +43,17 @@ fn self_play(deal: Deal, temper: Temper) -> Crossing {
   crossing
 }
 
-pub fn of_crossing(crossing: Crossing, temper: Temper, role: Role) -> Score {
-  require crossing.turn is none
+// `rival` is the computer's own play of the same deal.
+pub fn of_crossing(crossing: Crossing, rival: Crossing, role: Role) -> Score {
+  require crossing.turn is none and rival.turn is none
 
-  // The score to beat is the computer's own, in the same role and with the same deal.
+  // The score to beat is the computer's own, in the same role.
   claim crossing.score(role) == result.player
-  claim self_play(crossing.deal, temper).score(role) == result.computer
+  claim rival.score(role) == result.computer
 
   Score {
     player: crossing.score(role) else panic("they've landed"),
-    computer: self_play(crossing.deal, temper).score(role) else panic("self-play ends ashore"),
+    computer: rival.score(role) else panic("self-play ends ashore"),
   }
 }
 
@@ -67,8 +70,8 @@ pub fn verdict(total: Score) -> Text {
   "You draw with the computer.\n"
 }
 
-spec fn view_after(steps: [Step]) -> View {
-  if steps.last() is some(step) { step.view } else { View.start(:haggler) }
+spec fn view_after(reading: Temper, steps: [Step]) -> View {
+  if steps.last() is some(step) { step.view } else { View.start(reading) }
 }
 
 spec fn is_computers_turn(deal: Deal, temper: Temper, before: View, step: Step) -> Bool {

@@ -7,8 +7,9 @@ test "the computer's score comes from its own play of the same deal" {
     crossing.move(:swim(:tree))
   }
 
-  expect of_crossing(crossing, :haggler, :crocodile) == Score { player: 40, computer: -2 }
-  expect of_crossing(crossing, :haggler, :monkey) == Score { player: 5, computer: 0 }
+  rival = self_play(crossing.deal, :haggler, :haggler)
+  expect of_crossing(crossing, rival, :crocodile) == Score { player: 40, computer: -2 }
+  expect of_crossing(crossing, rival, :monkey) == Score { player: 5, computer: 0 }
 }
 
 test "the verdict goes by the totals" {

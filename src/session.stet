@@ -9,6 +9,7 @@ import ./crossing { Crossing, Role }
 import ./deal { Deal }
 import ./debrief
 import ./hindsight
+import ./marks { Memory }
 import ./monkey
 import ./narration
 import ./river { Move, View }
@@ -30,26 +31,36 @@ pub type Session {
   crossing: Crossing,
   number: Int = 1,
   total: Score = Score {},
+  // What the crocodile has learned from the player's crossings, and what she has learned in the
+  // computer's own match, which sets the score to beat.
+  memory: Memory = Memory.new(),
+  rival_memory: Memory = Memory.new(),
   pub readonly is_over: Bool = false,
 }
 
 // A deal depends only on the seed and the crossing's number, and not on how anyone has played.
-fn new_crossing(seed: Int, number: Int) -> Crossing {
+fn new_crossing(seed: Int, number: Int, reading: Temper) -> Crossing {
   var rng = random.stream(seed, number)
-  Crossing.new(Deal.roll(edit rng), :haggler)
+  Crossing.new(Deal.roll(edit rng), reading)
 }
 
 pub fn Session.new(role: Role, seed: Int, length: Length, option: TemperOption? = none) -> Session {
-  claim result.number == 1 and result.crossing.deal == new_crossing(seed, 1).deal
+  claim result.number == 1 and result.crossing.deal == new_crossing(seed, 1, :haggler).deal
   claim result.option == option and result.temper == temper_option.temper(option, seed)
 
+  // She takes any monkey for a haggler at first.
+  claim result.crossing.view.reading == :haggler
+  claim result.memory == Memory.new() and result.rival_memory == Memory.new()
+
   temper = temper_option.temper(option, seed)
-  Session { role, seed, length, option, temper, crossing: new_crossing(seed, 1) }
+  Session { role, seed, length, option, temper, crossing: new_crossing(seed, 1, :haggler) }
 }
 
 // Call this once, before the first `respond`.
 pub fn Session.open(edit self) -> Text {
   claim @crossing.deal == old @crossing.deal and @temper == old @temper
+  claim @crossing.view.reading == old @crossing.view.reading
+  claim @memory == old @memory and @rival_memory == old @rival_memory
 
   // It leaves the player with the next turn.
   claim if old @crossing.turn == :monkey { @crossing.turn == @role }
@@ -74,6 +85,9 @@ fn Session.set_out(edit self) -> Text {
 }
 
 fn Session.is_ashore(self) -> Bool { @crossing.turn is none }
+
+// Whether the crocodile learns his habits, as she does with any `--temper`.
+fn Session.has_tempers(self) -> Bool { @option is not none }
 
 fn Session.board(self) -> Text {
   match @role {
@@ -107,8 +121,12 @@ pub fn Session.respond(edit self, line: Str) -> Text {
   } else {
     before.turn is none
       and @number == old @number + 1
-      and @crossing.deal == new_crossing(@seed, @number).deal
+      and @crossing.deal == new_crossing(@seed, @number, @memory.reading).deal
   }
+
+  // A reading lasts a whole crossing, and the next one's comes from her memory.
+  claim @crossing.view.reading
+    == if @number == old @number { before.view.reading } else { @memory.reading }
 
   // Moving on from an ending always starts the next crossing.
   claim if before.turn is none and command == :next { @number == old @number + 1 }
@@ -117,7 +135,7 @@ pub fn Session.respond(edit self, line: Str) -> Text {
   claim if @is_over { command == :quit or @is_finished() }
   claim if command == :quit or (before.turn is not none and @is_finished()) { @is_over }
 
-  // Each crossing's scores go into the totals once, as it ends.
+  // Each crossing's scores and marks go into the totals once, as it ends.
   claim is_tallied(old self, self)
 
   // A line that isn't a legal turn changes nothing, unless it leaves or moves on from an ending.
@@ -218,8 +236,14 @@ fn Session.computer_shows(edit self) -> Text {
 // Shows the board for the next turn, or tells how the crossing ended.
 fn Session.finish_round(edit self) -> Text {
   shore = @crossing.view.shore() else return @board()
-  score = scoring.of_crossing(@crossing, @temper, @role)
+  rival = scoring.self_play(@crossing.deal, @temper, @rival_memory.reading)
+  score = scoring.of_crossing(@crossing, rival, @role)
   @total = @total.plus(score)
+  if @has_tempers() {
+    @memory = @memory.after(@crossing.steps)
+    @rival_memory = @rival_memory.after(rival.steps)
+  }
+
   @is_over = @number == @length
 
   var story = "{narration.ending(@crossing.deal.heart, shore)}\n\n{debrief.text(@crossing)}\n"
@@ -234,7 +258,7 @@ fn Session.finish_round(edit self) -> Text {
 
 fn Session.next_crossing(edit self) -> Text {
   @number += 1
-  @crossing = new_crossing(@seed, @number)
+  @crossing = new_crossing(@seed, @number, @memory.reading)
   @set_out()
 }
 
@@ -250,11 +274,22 @@ spec fn Session.is_finished(self) -> Bool { @crossing.turn is none and @number =
 
 spec fn is_tallied(before: Session, after: Session) -> Bool {
   opaque
-  if before.is_ashore() or not after.is_ashore() { return after.total == before.total }
+  remembers_the_same = after.memory == before.memory and after.rival_memory == before.rival_memory
+  if before.is_ashore() or not after.is_ashore() {
+    return after.total == before.total and remembers_the_same
+  }
 
-  score = scoring.of_crossing(after.crossing, after.temper, after.role)
+  // Nothing that the player does goes into the computer's own match.
+  rival = scoring.self_play(before.crossing.deal, before.temper, before.rival_memory.reading)
+  score = scoring.of_crossing(after.crossing, rival, after.role)
   after.total.player == before.total.player + score.player
     and after.total.computer == before.total.computer + score.computer
+    and if before.option is none {
+      remembers_the_same
+    } else {
+      after.memory == before.memory.after(after.crossing.steps)
+        and after.rival_memory == before.rival_memory.after(rival.steps)
+    }
 }
 
 spec fn can_show(crossing: Crossing, topics: [Topic]) -> Bool {

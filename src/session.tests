@@ -185,9 +185,10 @@ test "a match waits between crossings, adds up the pearls, and ends with a verdi
 test "whatever is typed, the game answers in whole lines that fit the screen" (
   role: Role,
   seed: Int,
+  option: TemperOption?,
   lines: List<Line>,
 ) {
-  var session = Session.new(role, seed, 3)
+  var session = Session.new(role, seed, 3, option)
   var printed = session.open()
   for line in lines {
     if session.is_over { break }
@@ -199,9 +200,12 @@ test "whatever is typed, the game answers in whole lines that fit the screen" (
   expect printed.lines().all(line => line.size < 80)
 }
 
-test "a crocodile who takes the computer's advice draws the match" (seed: Int) {
+test "a crocodile who takes the computer's advice draws the match" (
+  seed: Int,
+  option: TemperOption?,
+) {
   set_time_limit(120s)
-  var session = Session.new(:crocodile, seed, 3)
+  var session = Session.new(:crocodile, seed, 3, option)
   _ = session.open()
   while not session.is_over {
     line: Text = if session.is_ashore() {
@@ -325,13 +329,25 @@ test "the deals go by the seed, and not by the role, the match's length or the p
   expect played == deals_of(11, 5)[..3]
 }
 
+// The match that the computer plays by itself, from this session's seed and temper.
+fn computers_match(session: Session) -> List<Crossing> {
+  var memory = Memory.new(), played = List<Crossing>()
+  for deal in deals_of(session.seed, session.length) {
+    crossing = scoring.self_play(deal, session.temper, memory.reading)
+    if session.option is not none { memory = memory.after(crossing.steps) }
+    played.push(crossing)
+  }
+
+  played
+}
+
 // The ends of the sentences that tell where a stroke led, from the den to the tree.
 const landmarks: [Str; 5] = [
   "of the den.", "beside the den.", "to midstream.", "below the tree.", "of the tree.",
 ]
 
 // Checks a reply to a turn against what the referee has recorded. `total` is kept by the caller.
-fn check_report(reply: Str, session: Session, edit total: Score) {
+fn check_report(reply: Str, session: Session, rival: Crossing, edit total: Score) {
   crossing = session.crossing
   hers = crossing.steps.last_where(step => step.action is :move(_)) else panic("she has moved")
   if hers.action is :move(:swim(_)) {
@@ -345,7 +361,7 @@ fn check_report(reply: Str, session: Session, edit total: Score) {
     return
   }
 
-  score = scoring.of_crossing(crossing, session.temper, session.role)
+  score = scoring.of_crossing(crossing, rival, session.role)
   total.player += score.player
   total.computer += score.computer
   expect reply.contains(
@@ -360,14 +376,18 @@ fn check_report(reply: Str, session: Session, edit total: Score) {
 
 test "all through a match, the screen tells the strokes, the pearls and the totals as they are" {
   seed = each(0..5)
-  var session = Session.new(each(Role.all), seed, 6), total = Score {}, rng = random.new(seed)
+  option = each<TemperOption?>(none, :secret)
+  var session = Session.new(each(Role.all), seed, 6, option)
+  var total = Score {}
+  var rng = random.new(seed)
+  rivals = computers_match(session)
   _ = session.open()
   while not session.is_over {
     line = rng.choice(Line.all) else panic("there are lines")
     (number, turns) = (session.number, session.crossing.steps.size)
     reply = session.respond(line.text)
     if session.number == number and session.crossing.steps.size > turns {
-      check_report(reply, session, edit total)
+      check_report(reply, session, rivals[number - 1], edit total)
     }
   }
 }
@@ -417,4 +437,37 @@ test "a secret temper is each of the three a third of the time, and says nothing
       )
     }
   }
+}
+
+// Plays a crossing in which the monkey shows these topics at once, and then stays silent.
+fn Session.boast(edit self, topics: Str) {
+  _ = @respond(topics)
+  while not @is_ashore() { _ = @respond("silent") }
+}
+
+test "she learns from a boast only with the option, whatever temper it names" {
+  option = each<TemperOption?>(none, :haggler, :boaster, :coward, :secret)
+  var session = Session.new(:monkey, 1, 2, option)
+  session.boast("branch")
+  expect session.crossing.view.reading == :haggler
+  _ = session.respond("")
+  expect session.crossing.view.reading == if option is none { :haggler } else { :boaster }
+}
+
+test "she learns the same, whatever the heart and the cards that he kept back" (other: Deal) {
+  var twin = other
+  twin.draws[0] = mixed.draws[0]
+  memories = [mixed, twin].map(deal => {
+    var session = Session { ..session_with(:monkey, deal), option: :secret }
+    session.boast("pulse")
+    session.memory
+  })
+
+  expect memories[0] == memories[1]
+}
+
+test "over a long match, the computer's crocodile comes to read each temper rightly" {
+  option = each(TemperOption.haggler, TemperOption.boaster, TemperOption.coward)
+  session = Session.new(:crocodile, each(0..3), 100, option)
+  expect computers_match(session).last()?.view.reading == session.temper
 }

@@ -2,13 +2,15 @@
 // true at once for games that it isn't about, so read its body to see what's proved.
 part of session
 
-// Whether two games differ at most in their seeds, tempers, hearts, hidden cards and nerves.
+// Whether two games differ at most in their seeds, tempers, hearts, hidden cards and nerves, and
+// in what the computer has learned in its own match.
 fn look_alike(one: Session, other: Session) -> Bool {
   one.role == other.role
     and one.length == other.length
     and (one.option is none) == (other.option is none)
     and one.number == other.number
     and one.total == other.total
+    and one.memory == other.memory
     and one.is_over == other.is_over
     and one.crossing.view == other.crossing.view
     and one.crossing.turn == other.crossing.turn
@@ -58,7 +60,10 @@ pub fn next_opening_keeps_secrets(edit one: Session, edit other: Session, line: 
 }
 
 fn dealt_again(session: Session) -> Session {
-  Session { ..session, crossing: new_crossing(session.seed, session.number + 1) }
+  Session {
+    ..session,
+    crossing: new_crossing(session.seed, session.number + 1, session.memory.reading),
+  }
 }
 
 fn asks_for_next(session: Session, line: Str) -> Bool {
