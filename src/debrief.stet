@@ -1,9 +1,12 @@
-// What's revealed once they're ashore: the secrets, and how the computer's odds changed.
+// What's revealed once they're ashore: the secrets, how the computer's odds changed, and what she
+// has learned.
 import ./cards { Card, Topic }
-import ./crossing { Crossing }
+import ./crossing { Crossing, Step }
+import ./marks { Conduct, Memory }
 import ./narration { indented_table }
 import ./odds { Clues, Odds }
 import ./river { View }
+import ./silence { Temper }
 
 // One thing that happened. Her own moves have no odds, since they tell her nothing.
 data Beat { label: Text, odds: Odds? }
@@ -86,4 +89,29 @@ pub fn text(crossing: Crossing) -> Text {
   proved require crossing.turn is none
 
   "{secrets(crossing)}\n{chart(crossing)}"
+}
+
+fn conduct_text(conduct: Conduct) -> Text {
+  match conduct {
+    :shown(pressure) => "shown when {pressure.name}"
+    :silent(pressure) => "silent when {pressure.name}"
+  }
+}
+
+// `memory` has this crossing's marks in it already.
+pub fn lesson(steps: [Step], memory: Memory, is_last: Bool) -> Text {
+  var rows: List<List<Text>> = [["", "what he did", "marks"]]
+  for topic in Topic.all {
+    conduct = marks.conduct(steps, topic)
+    earned = marks.earned_by(conduct).map(earned => "{earned.count} for {earned.temper.name}")
+    rows.push([topic.name, conduct_text(conduct), earned else "nothing"])
+  }
+
+  totals = Temper.all.map(temper => "{temper.name} {memory.total(temper)}").join(", ")
+  var text = "{indented_table(rows, [:left, :left, :left])}\nMarks in all: {totals}.\n"
+  if not is_last {
+    text += "In the next crossing she takes him for a {memory.reading.name}.\n"
+  }
+
+  text
 }

@@ -86,6 +86,35 @@ test "a card that's shown after a silence is charted by her reading too" {
   expect beats(crossing).filter_map(beat => beat.odds?.percent()) == [50, 24, 54, 51]
 }
 
+test "each topic's marks are laid out, with her next reading unless the match is over" {
+  deal = Deal { heart: :tree, draws: [:mild_tree; 4], nerves: [0; 4] }
+  var crossing = Crossing.new(deal, :haggler)
+  turns: List<(List<Topic>, Move)> = [
+    ([:pulse], :ask(:parrot)),
+    ([], :swim(:den)),
+    ([:branch], :swim(:den)),
+  ]
+  for (topics, move) in turns {
+    crossing.show(deal.cards_on(topics))
+    crossing.move(move)
+  }
+
+  memory = Memory.new().after(crossing.steps)
+  last = lesson(crossing.steps, memory, is_last: true)
+  expect last == """
+              what he did         marks
+      pulse   shown when calm     3 for boaster
+      branch  shown when afraid   6 for coward
+      gaze    silent when afraid  1 for haggler
+      parrot  silent when asked   nothing
+
+    Marks in all: haggler 1, boaster 3, coward 6.
+
+    """
+  expect lesson(crossing.steps, memory, is_last: false)
+    == "{last}In the next crossing she takes him for a coward.\n"
+}
+
 test "a bar can be empty or full" {
   expect bar(0) == "..........|.........."
   expect bar(100) == "##########|##########"

@@ -157,7 +157,11 @@ pub fn Session.respond(edit self, line: Str) -> Text {
     some(:show(topics)) => @show(topics)
     some(:move(move)) => @move(move)
     some(:next) => if @is_ashore() { @next_crossing() } else { "" }
-    some(:look) => if @crossing.turn is none { "\n{debrief.text(@crossing)}\n" } else { @board() }
+    some(:look) => if @crossing.turn is none {
+      "\n{debrief.text(@crossing)}\n{@lesson()}"
+    } else {
+      @board()
+    }
     some(:cards) => "\n{rulebook.card_frequencies()}\n"
     some(:model) => "\n{rulebook.model_of_silence()}\n"
     some(:rules) => "\n{rulebook.text()}\n"
@@ -247,6 +251,7 @@ fn Session.finish_round(edit self) -> Text {
   @is_over = @number == @length
 
   var story = "{narration.ending(@crossing.deal.heart, shore)}\n\n{debrief.text(@crossing)}\n"
+  story += @lesson()
   if @role is :monkey {
     story += hindsight.advice(@crossing.deal, @crossing.view.reading, score.player)
   }
@@ -254,6 +259,11 @@ fn Session.finish_round(edit self) -> Text {
   story += scoring.report(score, @total)
   if @is_over { story += "\n" + scoring.verdict(@total) + @parting_words() }
   story
+}
+
+fn Session.lesson(self) -> Text {
+  if not @has_tempers() { return "" }
+  debrief.lesson(@crossing.steps, @memory, is_last: @number == @length) + "\n"
 }
 
 fn Session.next_crossing(edit self) -> Text {

@@ -369,6 +369,8 @@ fn check_report(reply: Str, session: Session, rival: Crossing, edit total: Score
       + " In all: {total.player} to {total.computer}.\n"
   )
   expect reply.contains(debrief.text(crossing))
+  lesson = debrief.lesson(crossing.steps, session.memory, session.number == session.length)
+  expect reply.contains("{lesson}\n") == (session.option is not none)
   expect reply.contains(hindsight.advice(crossing.deal, crossing.view.reading, score.player))
     == (session.role is :monkey)
   expect reply.contains(scoring.verdict(total)) == (session.number == session.length)
@@ -470,4 +472,12 @@ test "over a long match, the computer's crocodile comes to read each temper righ
   option = each(TemperOption.haggler, TemperOption.boaster, TemperOption.coward)
   session = Session.new(:crocodile, each(0..3), 100, option)
   expect computers_match(session).last()?.view.reading == session.temper
+}
+
+test "looking again at an ending gives the same chart and marks, though her reading has changed" {
+  var session = Session.new(:monkey, 1, 2, :secret)
+  _ = session.respond("branch")
+  ending = session.respond("silent")
+  again = session.respond("look").trim_suffix(session.prompt())
+  expect again.contains("she takes him for a boaster") and ending.contains(again)
 }
