@@ -96,8 +96,12 @@ pub fn indented_table(rows: [List<Text>], alignments: [unicode.Align]) -> Text {
   unicode.format_table(rows, alignments).lines().map(line => "  {line.trim_end()}\n").join("")
 }
 
+fn reading_line(words: Str, view: View, has_tempers: Bool) -> Text {
+  if has_tempers { "  {words} a {view.reading.name}.\n" } else { "" }
+}
+
 // Each topic's row sets what its card is worth beside what silence would be.
-pub fn monkey_board(deal: Deal, view: View, pearls_paid: Int) -> Text {
+pub fn monkey_board(deal: Deal, view: View, pearls_paid: Int, has_tempers: Bool) -> Text {
   var rows: List<List<Text>> = [["", "your hand", "if shown", "if silent", ""]]
   for topic in Topic.all {
     pressure = view.pressure(topic)
@@ -122,7 +126,8 @@ pub fn monkey_board(deal: Deal, view: View, pearls_paid: Int) -> Text {
     })
   }
 
-  "\n{river(view, pearls_paid)}\n{indented_table(rows, [:left, :left, :right, :right, :left])}\n"
+  heading = river(view, pearls_paid) + reading_line("She takes you for", view, has_tempers)
+  "\n{heading}\n{indented_table(rows, [:left, :left, :right, :right, :left])}\n"
 }
 
 pub fn monkey_prompt(deal: Deal, view: View) -> Text {
@@ -134,8 +139,11 @@ pub fn monkey_prompt(deal: Deal, view: View) -> Text {
   "Your turn: show ({unshown.map(topic => topic.name).join(", ")}) or stay silent?\n"
 }
 
-pub fn crocodile_board(view: View, pearls_paid: Int) -> Text {
+// With tempers, each silence also has its worth under all three.
+pub fn crocodile_board(view: View, pearls_paid: Int, has_tempers: Bool) -> Text {
+  tempers: List<Temper> = if has_tempers { copy Temper.all[..] } else { [] }
   var rows: List<List<Text>> = [["", "what you know", "worth"]]
+  for temper in tempers { rows[0].push(temper.name) }
   for topic in Topic.all {
     clue = view.clue(topic)
     known: Text = match clue {
@@ -145,10 +153,17 @@ pub fn crocodile_board(view: View, pearls_paid: Int) -> Text {
       :silent(:asked) => "(silent, though asked)"
     }
 
-    rows.push([topic.name, known, worth(view.reading, topic, clue)])
+    var row: List<Text> = [topic.name, known, worth(view.reading, topic, clue)]
+    for temper in tempers {
+      row.push(if clue is :silent(_) { worth(temper, topic, clue) } else { "" })
+    }
+
+    rows.push(row)
   }
 
-  "\n{river(view, pearls_paid)}\n{indented_table(rows, [:left, :left, :right])}\n"
+  heading =
+    river(view, pearls_paid) + reading_line("By the marks, you take him for", view, has_tempers)
+  "\n{heading}\n{indented_table(rows, [:left, :left, :right, :right, :right, :right])}\n"
 }
 
 pub fn crocodile_prompt(view: View) -> Text {

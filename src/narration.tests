@@ -46,6 +46,7 @@ fn silence_worth(reading: Temper, topic: Topic, pressure: Pressure) -> Text {
 test "the crocodile's board has each shown card and each silence, at its published worth" (
   deal: Deal,
   reading: Temper,
+  has_tempers: Bool,
   rounds: List<Round>,
 ) {
   for crossing in turns_of(deal, reading, rounds).filter(crossing => crossing.turn == :crocodile) {
@@ -54,18 +55,27 @@ test "the crocodile's board has each shown card and each silence, at its publish
         card = deal.card_on(topic) else panic("no card is forged")
         "{topic.name} {card.text()} {card_worth(card)}"
       }
-      :silent(:calm) => "{topic.name} (silent) {silence_worth(reading, topic, :calm)}"
-      :silent(pressure) =>
-        "{topic.name} (silent, though {pressure.name}) {silence_worth(reading, topic, pressure)}"
+      :silent(pressure) => {
+        known: Text = if pressure is :calm { "silent" } else { "silent, though {pressure.name}" }
+        columns: List<Temper> = if has_tempers {
+          [reading, :haggler, :boaster, :coward]
+        } else {
+          [reading]
+        }
+
+        worths = columns.map(temper => silence_worth(temper, topic, pressure))
+        "{topic.name} ({known}) {worths.join(" ")}"
+      }
     })
 
-    expect topic_rows(crocodile_board(crossing.view, crossing.pearls_paid)) == expected
+    expect topic_rows(crocodile_board(crossing.view, crossing.pearls_paid, has_tempers)) == expected
   }
 }
 
 test "the monkey's board has his hand, and what she will count if he stays silent" (
   deal: Deal,
   reading: Temper,
+  has_tempers: Bool,
   rounds: List<Round>,
 ) {
   for crossing in turns_of(deal, reading, rounds).filter(crossing => crossing.turn == :monkey) {
@@ -86,7 +96,17 @@ test "the monkey's board has his hand, and what she will count if he stays silen
       "{topic.name} {held} {if_silent}"
     })
 
-    expect topic_rows(monkey_board(deal, crossing.view, crossing.pearls_paid)) == expected
+    expect topic_rows(monkey_board(deal, crossing.view, crossing.pearls_paid, has_tempers))
+      == expected
+  }
+}
+
+test "with tempers, both boards name her reading, and fit the screen with the longest card" {
+  deal = Deal { heart: :tree, draws: [none, :strong_chest, none, none], nerves: [0; 4] }
+  view = View.start(each(Temper.all)).after_showing(deal.hand())
+  for board in [monkey_board(deal, view, 0, true), crocodile_board(view, 0, true)] {
+    expect board.contains(" for a {view.reading.name}.\n")
+    expect board.lines().all(line => line.size < 80)
   }
 }
 

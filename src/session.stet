@@ -91,8 +91,9 @@ fn Session.has_tempers(self) -> Bool { @option is not none }
 
 fn Session.board(self) -> Text {
   match @role {
-    :monkey => narration.monkey_board(@crossing.deal, @crossing.view, @crossing.pearls_paid)
-    :crocodile => narration.crocodile_board(@crossing.view, @crossing.pearls_paid)
+    :monkey =>
+      narration.monkey_board(@crossing.deal, @crossing.view, @crossing.pearls_paid, @has_tempers())
+    :crocodile => narration.crocodile_board(@crossing.view, @crossing.pearls_paid, @has_tempers())
   }
 }
 

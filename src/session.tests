@@ -481,3 +481,17 @@ test "looking again at an ending gives the same chart and marks, though her read
   again = session.respond("look").trim_suffix(session.prompt())
   expect again.contains("she takes him for a boaster") and ending.contains(again)
 }
+
+test "a player who is the crocodile is given the reading from her own crossings" {
+  // He shows every card beside the den, and this player goes there, though the computer doesn't.
+  deal = Deal { heart: :tree, draws: [:strong_tree; 4], nerves: [5; 4] }
+  var session = Session {
+    ..Session.new(:crocodile, 0, 2, :coward),
+    crossing: Crossing.new(deal, :haggler),
+  }
+
+  _ = session.open()
+  for line in ["den", "den"] { _ = session.respond(line) }
+  expect session.rival_memory.reading == :haggler
+  expect session.respond("").contains("you take him for a coward.")
+}
