@@ -103,8 +103,7 @@ pub fn lesson(steps: [Step], memory: Memory, is_last: Bool) -> Text {
   var rows: List<List<Text>> = [["", "what he did", "marks"]]
   for topic in Topic.all {
     conduct = marks.conduct(steps, topic)
-    earned = marks.earned_by(conduct).map(earned => "{earned.count} for {earned.temper.name}")
-    rows.push([topic.name, conduct_text(conduct), earned else "nothing"])
+    rows.push([topic.name, conduct_text(conduct), marks.earned_text(conduct)])
   }
 
   totals = Temper.all.map(temper => "{temper.name} {memory.total(temper)}").join(", ")

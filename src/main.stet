@@ -12,7 +12,7 @@ data Options {
   role: Role?,            // the role to play. You're asked if it's left out
   crossings: Length = 5,  // the number of crossings in the match
   seed: Int?,             // deal the same cards as another game with this seed
-  temper: TemperOption?,  // how the computer's monkey plays. With it, the crocodile learns
+  temper: TemperOption?,  // the monkey's habits
   rules: Bool,            // print the rules, and don't play
 }
 
@@ -55,7 +55,7 @@ fn play(options: Options) {
 fn main() -> u8 {
   options = cli.read<Options>("monkey-heart") catch e { return cli.report(e) }
   if options.rules {
-    print_lines(rulebook.text())
+    print_lines(rulebook.text(has_tempers: options.temper is not none))
     return 0
   }
 

@@ -5,7 +5,9 @@ fn with_game(scene: fn()) { scenarios.run(main, autostart: false, scene) }
 
 test "the rules are published" with scenarios {
   with_game(() => {
-    expect run_command("--rules") == CommandResult { stdout: rulebook.text() }
+    expect run_command("--rules") == CommandResult { stdout: rulebook.text(false) }
+    expect run_command("--rules --temper {each(TemperOption.all).name}")
+      == CommandResult { stdout: rulebook.text(true) }
   })
 }
 

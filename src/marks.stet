@@ -29,6 +29,11 @@ pub table earned_by(conduct: Conduct) -> Marks? {
   else             => none
 }
 
+pub fn earned_text(conduct: Conduct) -> Text {
+  marks = earned_by(conduct) else return "nothing"
+  "{marks.count} for {marks.temper.name}"
+}
+
 // What she carries from one crossing to the next.
 pub type Memory { totals: [Int; 3], pub readonly reading: Temper }
   // She never takes him for a temper that has fewer marks than another.

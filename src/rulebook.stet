@@ -1,12 +1,13 @@
 // What's published to the player. Its numbers come from the tables that the game plays by.
 import unicode
 import ./cards { Card, Lean, Topic, pile_size }
+import ./marks
 import ./odds
 import ./river { daylight, escape_prize, question_price, right_shore_prize, strokes_to_shore }
-import ./silence { Pressure, chances, still_hidden }
+import ./silence { Pressure, Temper, chances, still_hidden }
 
-pub fn text() -> Text {
-  [introduction(), the_river(), card_frequencies(), model_of_silence(), commands].join("\n")
+pub fn text(has_tempers: Bool) -> Text {
+  [introduction(), the_river(), card_frequencies(), model(has_tempers), commands].join("\n")
 }
 
 pub fn introduction() -> Text {
@@ -84,20 +85,29 @@ fn by_pressure<T>(
   unicode.format_table(rows, [:left, :right, :right, :right])
 }
 
-pub fn model_of_silence() -> Text {
-  hidden = by_pressure(
-    "still hidden",
+fn hidden_table(corner: Str, temper: Temper) -> Text {
+  by_pressure(
+    corner,
     Lean.all,
     lean => lean.text,
-    (lean, pressure) => { "{still_hidden(:haggler, lean, pressure)}/{chances}" },
+    (lean, pressure) => { "{still_hidden(temper, lean, pressure)}/{chances}" },
   )
-  worth = by_pressure(
-    "silence on",
+}
+
+fn worth_table(corner: Str, temper: Temper) -> Text {
+  by_pressure(
+    corner,
     Topic.all,
     topic => topic.name,
-    (topic, pressure) => { odds.of_clue(:haggler, topic, :silent(pressure)).factor() },
+    (topic, pressure) => { odds.of_clue(temper, topic, :silent(pressure)).factor() },
   )
+}
 
+pub fn model(has_tempers: Bool) -> Text {
+  if has_tempers { "{three_tempers()}\n{her_reading()}" } else { model_of_silence() }
+}
+
+fn model_of_silence() -> Text {
   """
     THE MODEL OF SILENCE
     She takes a monkey to be calm at first, afraid once he has been beside her
@@ -105,12 +115,59 @@ pub fn model_of_silence() -> Text {
     often she expects a card to be still hidden, by the hardest he's been
     pressed on it. The computer's monkey plays just so. You needn't.
 
-    {hidden}
+    {hidden_table("still hidden", :haggler)}
     So silence may be a blank, a good card held back or a bad one buried. Each
     topic with no card shown multiplies the odds on the tree by one of these.
     If he shows the card later, its worth takes the place of the silence.
 
-    {worth}
+    {worth_table("silence on", :haggler)}
+    """
+}
+
+fn three_tempers() -> Text {
+  hidden = Temper.all.map(temper => hidden_table("{temper.name}: still hidden", temper))
+  worths = Temper.all.map(temper => worth_table("{temper.name}: silence on", temper))
+
+  """
+    THE MODEL OF SILENCE
+    She takes a monkey to be calm at first, afraid once he has been beside her
+    den, and hardest pressed on a topic that she has asked about. This is how
+    often each temper has a card still hidden, by the hardest he's been pressed
+    on it. The computer's monkey plays by one of them all match. You needn't.
+
+    {hidden.join("\n")}
+    So silence may be a blank, a good card held back or a bad one buried. Each
+    topic with no card shown multiplies the odds on the tree by one of these,
+    for the temper that she takes him for. If he shows the card later, its worth
+    takes the place of the silence.
+
+    {worths.join("\n")}
+    """
+}
+
+fn her_reading() -> Text {
+  earned = by_pressure(
+    "marks",
+    [true, false],
+    is_shown => if is_shown { "card shown" } else { "none shown" },
+    (is_shown, pressure) => {
+      marks.earned_text(if is_shown { :shown(pressure) } else { :silent(pressure) })
+    },
+  )
+
+  """
+    HER READING
+    The computer's crocodile is never told his temper, and takes any monkey for a
+    haggler at first. On landing, each topic earns marks, by the hardest that he
+    was pressed on it. For a shown card, that's up to and including the turn on
+    which he showed it.
+
+    {earned}
+    Marks add up through the match. In the next crossing she takes him for the
+    temper with the most. In a tie she keeps her reading if it's among the
+    leaders, and else prefers haggler, then boaster. A reading lasts a whole
+    crossing. The computer in your place plays its own match, with its own marks.
+
     """
 }
 

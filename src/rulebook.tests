@@ -19,8 +19,8 @@ test "the model of silence is published, with what silence is worth" {
 }
 
 // The rows of the whole rulebook from this heading to the next empty line.
-fn rows_under(heading: Str) -> List<Text> {
-  rows = rows_of(text())
+fn rows_under(has_tempers: Bool, heading: Str) -> List<Text> {
+  rows = rows_of(text(has_tempers))
   expect rows.count(row => row == heading) == 1
   start = rows.find(heading) else panic("it's there once")
   below = rows[start + 1..]
@@ -47,15 +47,24 @@ test "every row of the cards' table has the numbers that the game deals by" {
     expected.push("{topic.name} (a blank) {tree_left} {chest_left} -")
   }
 
-  expect rows_under("topic card points to tree chest worth") == expected
-  expect text().contains("from a pile of 20.")
+  has_tempers = each(false, true)
+  expect rows_under(has_tempers, "topic card points to tree chest worth") == expected
+  expect text(has_tempers).contains("from a pile of 20.")
 }
 
+// Each published model: whether it takes the option, how its headings begin, and its temper.
+const models: List<(Bool, Text, Temper)> = [
+  (false, "", :haggler),
+  (true, "haggler: ", :haggler),
+  (true, "boaster: ", :boaster),
+  (true, "coward: ", :coward),
+]
+
 test "every row of the model of silence has the chances that the game plays by" {
-  expect rows_under("still hidden calm afraid asked") == Lean.all.map(lean => {
-    tenths = [Pressure.calm, :afraid, :asked].map(
-      pressure => "{still_hidden(:haggler, lean, pressure)}/10"
-    )
+  (has_tempers, name, temper) = each(models)
+  expect rows_under(has_tempers, "{name}still hidden calm afraid asked") == Lean.all.map(lean => {
+    tenths =
+      [Pressure.calm, :afraid, :asked].map(pressure => "{still_hidden(temper, lean, pressure)}/10")
     "{lean.name.replace("_", " ")} {tenths.join(" ")}"
   })
 }
@@ -67,8 +76,9 @@ fn number_in(row: Str, from_end: Int) -> Int {
 }
 
 test "a reader can work out every silence's worth from the other two tables" {
-  piles = rows_under("topic card points to tree chest worth")
-  hidden = rows_under("still hidden calm afraid asked")
+  (has_tempers, name, _) = each(models)
+  piles = rows_under(has_tempers, "topic card points to tree chest worth")
+  hidden = rows_under(has_tempers, "{name}still hidden calm afraid asked")
   var expected = List<Text>()
   for at, topic in Topic.all {
     var row = Text(topic.name)
@@ -86,7 +96,14 @@ test "a reader can work out every silence's worth from the other two tables" {
     expected.push(row)
   }
 
-  expect rows_under("silence on calm afraid asked") == expected
+  expect rows_under(has_tempers, "{name}silence on calm afraid asked") == expected
+}
+
+test "the rule for marks is published with the tempers" {
+  expect rows_under(true, "marks calm afraid asked") == [
+    "card shown 3 for boaster 6 for coward 1 for haggler",
+    "none shown nothing 1 for haggler nothing",
+  ]
 }
 
 test "no two cards read the same, so a shown card can be looked up" {
@@ -95,9 +112,12 @@ test "no two cards read the same, so a shown card can be looked up" {
 }
 
 test "the stakes and the river are published" {
-  expect text().contains("He wins 5 pearls")
-  expect text().contains("pays 1 pearl to ask a question, or swims a stroke. She wins 40")
-  expect text().contains("Each shore is 2 strokes from midstream. She has 5 moves")
+  rules = text(each(false, true))
+  expect rules.contains("He wins 5 pearls")
+  expect rules.contains("pays 1 pearl to ask a question, or swims a stroke. She wins 40")
+  expect rules.contains("Each shore is 2 strokes from midstream. She has 5 moves")
 }
 
-test "the rules fit the screen" { expect text().lines().all(line => line.size < 80) }
+test "the rules fit the screen" {
+  expect text(each(false, true)).lines().all(line => line.size < 80)
+}

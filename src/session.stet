@@ -164,8 +164,8 @@ pub fn Session.respond(edit self, line: Str) -> Text {
       @board()
     }
     some(:cards) => "\n{rulebook.card_frequencies()}\n"
-    some(:model) => "\n{rulebook.model_of_silence()}\n"
-    some(:rules) => "\n{rulebook.text()}\n"
+    some(:model) => "\n{rulebook.model(@has_tempers())}\n"
+    some(:rules) => "\n{rulebook.text(@has_tempers())}\n"
     some(:help) => "\n{rulebook.commands}\n"
     some(:quit) => {
       @is_over = true

@@ -30,12 +30,13 @@ test "the monkey is told his secret and his hand" {
 }
 
 test "the published tables can be looked up in play" {
-  var session = session_with(each(Role.all), mixed)
+  option = each<TemperOption?>(none, :secret)
+  var session = Session { ..session_with(each(Role.all), mixed), option }
   _ = session.open()
   prompt = session.prompt()
   expect session.respond("cards") == "\n{rulebook.card_frequencies()}\n{prompt}"
-  expect session.respond("model") == "\n{rulebook.model_of_silence()}\n{prompt}"
-  expect session.respond("rules") == "\n{rulebook.text()}\n{prompt}"
+  expect session.respond("model") == "\n{rulebook.model(option is not none)}\n{prompt}"
+  expect session.respond("rules") == "\n{rulebook.text(option is not none)}\n{prompt}"
 }
 
 test "a true card can carry a false story" {
