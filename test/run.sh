@@ -14,6 +14,16 @@ yes "$(printf 'pulse\nden\nnext')" | "$PROGRAM" --as crocodile --seed 1 --crossi
 test "$(grep -c '^Pearls: ' out)" = 100
 tail -n 2 out | grep -Eq 'beat|draw'
 
+# So does one with tempers, which has marks at every ending, and fits the screen as they grow.
+for role in monkey crocodile; do
+  yes "$(printf 'pulse\nsilent\nden\nnext')" |
+    "$PROGRAM" --as $role --temper secret --seed -9223372036854775808 --crossings 100 > out
+  test "$(grep -c '^Marks in all: ' out)" = 100
+  test "$(grep -c '^In the next crossing ' out)" = 99
+  test "$(grep -c '.\{80\}' out)" = 0
+  tail -n 2 out | grep -q "^The computer's monkey was a "
+done
+
 # With no --seed, each run deals from a new one, even when the runs start in the same second.
 for _ in 1 2 3 4 5; do "$PROGRAM" --as crocodile < /dev/null | tail -n 1; done > out
 test "$(sort -u out | grep -c -e '--seed')" = 5
