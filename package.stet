@@ -3,8 +3,9 @@ stet 55 sha384:26ddffcae810c9e652173bd82c143449b901fbec22662ef3d37be99e9c436ea6b
 // All that this program may access. If its code needs more, stet check says what to add.
 limits src/main.stet
   only src/main may use ports
-  // The modules for the crocodile, her odds and the view are left off this list on purpose. It
-  // covers the deal's functions and not its fields, so it's claims that keep her from peeking.
+  // The modules for the crocodile, her odds, her marks and the view are left off this list on
+  // purpose. It covers the deal's functions and not its fields, so it's claims that keep her from
+  // peeking.
   only src/crossing, src/monkey, src/narration, src/debrief, src/hindsight, src/session may use src/deal.stet
   // Her combined odds are for her own plans and for the ending, and not for the board.
   only src/crocodile, src/debrief may use src/river.View.odds

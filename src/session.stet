@@ -58,7 +58,7 @@ pub fn Session.new(role: Role, seed: Int, length: Length, option: TemperOption? 
 
 // Call this once, before the first `respond`.
 pub fn Session.open(edit self) -> Text {
-  claim @crossing.deal == old @crossing.deal and @temper == old @temper
+  claim @crossing.deal == old @crossing.deal and @option == old @option and @temper == old @temper
   claim @crossing.view.reading == old @crossing.view.reading
   claim @memory == old @memory and @rival_memory == old @rival_memory
 

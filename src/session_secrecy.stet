@@ -7,7 +7,7 @@ part of session
 fn look_alike(one: Session, other: Session) -> Bool {
   one.role == other.role
     and one.length == other.length
-    and (one.option is none) == (other.option is none)
+    and one.has_tempers() == other.has_tempers()
     and one.number == other.number
     and one.total == other.total
     and one.memory == other.memory
@@ -100,4 +100,54 @@ pub fn river_keeps_secrets(edit one: Session, edit other: Session, line: Str) ->
   if commands.parse(line, :crocodile) == :quit { return true }
 
   one.respond(line) == other.respond(line) and look_alike(one, other)
+}
+
+// Until the game ends, his temper shows only in the cards that he plays and in the score to beat.
+// The proofs about openings cover those, since games that look alike may differ in temper.
+pub fn replies_keep_the_temper(edit one: Session, other_temper: Temper, line: Str) -> Bool
+    fails nothing {
+  claim result
+
+  if one.is_over or asks_for_next(one, line) { return true }
+
+  var other = Session { ..one, temper: other_temper }
+  if score_to_beat(one) != score_to_beat(other) { return true }
+  if commands.parse(line, one.role) is some(:move(move))
+      and one.crossing.view.refusal(move) is none
+      and not shows_the_same(one, other, one.crossing.view.after_move(move)) {
+    return true
+  }
+
+  is_same_reply = one.respond(line) == other.respond(line)
+  look_alike(one, other) and (is_same_reply or one.is_over)
+}
+
+fn score_to_beat(session: Session) -> Int? {
+  rival = scoring.self_play(session.crossing.deal, session.temper, session.rival_memory.reading)
+  rival.score(session.role)
+}
+
+// Whether she has the same to go on in two games, whatever their deals, tempers and scores.
+fn have_same_past(one: Session, other: Session) -> Bool {
+  one.crossing.steps == other.crossing.steps and one.is_ashore() == other.is_ashore()
+}
+
+fn read_alike(one: Session, other: Session) -> Bool {
+  one.crossing.view.reading == other.crossing.view.reading and one.memory == other.memory
+}
+
+// Two games with the same turns give her the same marks and readings, even once they've landed and
+// revealed different hearts and cards.
+pub fn reading_ignores_secrets(edit one: Session, edit other: Session, line: Str) -> Bool
+    fails nothing {
+  claim result
+
+  if one.is_over or other.is_over or one.role != other.role { return true }
+  if one.has_tempers() != other.has_tempers() { return true }
+  if not have_same_past(one, other) or not read_alike(one, other) { return true }
+
+  _ = one.respond(line)
+  _ = other.respond(line)
+  one.crossing.view.reading == other.crossing.view.reading
+    and (one.memory == other.memory or not have_same_past(one, other))
 }
