@@ -20,6 +20,8 @@ either role. After each crossing you see the hidden cards, and how the computer'
     out/monkey-heart                                      # asks for a role, and plays five crossings
     out/monkey-heart --as crocodile --crossings 3 --seed 11
     out/monkey-heart --rules                              # the card frequencies and the model of silence
+    out/monkey-heart --temper secret                      # a match with tempers
+    out/monkey-heart --rules --temper secret              # its rules
 
 As the monkey, type `show pulse gaze` or `silent`. As the crocodile, type `ask pulse`, `swim den` or
 `swim tree`. `help` lists the rest.
@@ -28,6 +30,17 @@ The monkey wins 5 pearls for reaching the tree, and then keeps the pearl that sh
 question, so a good card may be worth holding back. The crocodile wins 40 for choosing the shore
 that goes with the heart. You win the match by earning more than the computer does in your role,
 with the same deals.
+
+### Tempers
+
+With `--temper haggler`, `boaster` or `coward`, the computer's monkey has that temper's habits all
+match. The haggler holds good cards back until he's asked, the boaster shows them at once, and the
+coward shows them when he sees the den. `--temper secret` rolls one, and tells you at the end.
+
+The crocodile is never told which. She takes any monkey for a haggler at first, gives marks for what
+he shows and when, and in the next crossing goes by the temper with the most. So as the monkey, a
+trick that worked once changes what your silence is worth. As the crocodile, you see each silence's
+worth under all three tempers. `model` has the tables and the rule for marks.
 
 ## What's proved
 
@@ -48,24 +61,37 @@ The proofs are about calls that return. They don't rule out a panic.
 
 **The odds**
 - Her combined odds are exactly those from counting all 625 hands, by the card frequencies and the
-  model of silence, whatever has been shown. They never reach certainty, and a percentage is the
-  nearest whole one. That the printed tables have those same numbers is only tested.
+  table for her reading, whatever has been shown. They never reach certainty, and a percentage is
+  the nearest whole one. That the printed tables have those same numbers is only tested.
 - A silence is counted at the hardest that he has been pressed on its topic: asked if he has had a
   turn after a question on it, or else afraid if he has had one beside the den, or else calm.
-- On each topic, silence counts against him, and more so the harder he's pressed.
-- The computer's monkey shows just the cards that the model of silence gives for his rolls, always
+- On each topic, under any reading, silence counts against him, and more so the harder he's pressed.
+- The computer's monkey shows just the cards that his temper's table gives for his rolls, always
   in the order of the topics. With the same hand and rolls, he plays the same wherever his heart is.
+
+**Tempers and readings**
+- The computer's monkey keeps one temper all match. It's the one that was named, or a haggler
+  without the option.
+- She takes him for a haggler at first, and always does without the option. A reading lasts a whole
+  crossing.
+- With the option, each topic's marks are added once, on landing. Her next reading has the most
+  marks. In a tie she keeps her reading if she can, and else prefers haggler, then boaster. Which
+  marks a topic earns is only tested.
+- Two matches with the same cards shown and moves made give her the same marks and readings,
+  whatever the tempers, the hearts and the cards kept back.
 
 **The secrets**
 - The computer's crocodile picks each move from what's public, which depends only on the cards shown
   and the moves made. Any move that she picks is legal.
 - The score to beat comes from the same role and the same deal, with the computer playing both
-  sides just as it does against a player. So its crocodile can't peek there either.
-- A player who is the crocodile reads the same words whatever the seed, the heart and the hidden
-  cards, as long as the monkey shows the same cards. That holds in every crossing and whatever she
-  types, until she lands or quits.
-- In either role, a reply depends on the seed only through the deal in play, unless it ends the
-  game. The game ends only when the player quits or the last crossing is over.
+  sides just as it does against a player. So its crocodile can't peek there either. It has the same
+  temper and its own marks, and nothing that the player does goes into it.
+- A player who is the crocodile reads the same words whatever the seed, the temper, the heart and
+  the hidden cards, as long as the monkey shows the same cards and the marks are the same. That
+  holds in every crossing and whatever she types, until she lands or quits.
+- In either role, a reply depends on the seed only through the deals so far and the temper, and on
+  the temper only through the cards that he shows and the score to beat, unless it ends the game.
+  The game ends only when the player quits or the last crossing is over.
 - A deal depends only on the seed and the crossing's number. That the deals differ is only tested.
 
 The proofs about what a player reads are in src/session_secrecy.stet. They stop at the text that a
@@ -79,13 +105,17 @@ how long a reply takes.
 - Each game without `--seed` gets a new seed of up to 19 digits, and the deals use all of it. A
   match that's finished or left prints it on the last line and nowhere else, and it plays the same
   match again.
+- A secret temper is each of the three a third of the time, and says nothing about any deal. It's
+  told just before the last line, and naming it plays the same match.
+- However a crossing with a full hand goes, it earns the marks that a plain model of the rule gives.
 - Every row of the published tables has the numbers that the game plays by.
-- In every position, the computer's crocodile finds a move, which wins the most pearls on average
-  by a plain model, and is the quickest that does. Over 40,000 crossings, her odds and her expected
-  winnings match what happens.
-- The screen: reading commands, the boards, the story, the printed totals, the chart, the monkey's
-  hindsight, and that no percentage is shown in mid-river.
-- No way of playing any of the 625 hands makes the referee or the computer's crocodile panic.
+- In every position and under each reading, the computer's crocodile finds a move, which wins the
+  most pearls on average by a plain model, and is the quickest that does. Over 40,000 crossings with
+  each temper, read rightly, her odds and her expected winnings match what happens.
+- The screen: reading commands, the boards, the story, the printed totals and marks, the chart, the
+  monkey's hindsight, and that no percentage is shown in mid-river.
+- No way of playing any of the 625 hands, under any reading, makes the referee or the computer's
+  crocodile panic.
 - The exit codes for a failed read, a full disk and a closed pipe.
 
 ## What's checked at build time and at run time
