@@ -1,8 +1,10 @@
 # Notes
 
 ## Open questions
-- **Should `--rules` give the tempers without `--temper`?** The ticket lists them under "with the
-  option", so it takes both, as in `--rules --temper secret`. Alone, it prints the plain game's rules.
+- **What should the crocodile's scorecard give in mid-river?** The ticket has a row for the crossing
+  under way, with the heart and the computer's pearls, but its cases show that row only to the
+  monkey. Either cell would tell her where the heart is, against rule 4, so both are dashes for her
+  until she lands.
 
 ## Rules that must always hold
 1. The monkey can't show a card that he doesn't hold, and a card that's shown stays shown.
@@ -18,10 +20,12 @@
 7. Every crossing ends on a shore.
 8. Her reading depends only on the cards shown and the moves made in earlier crossings: never on the
    real temper, a heart or a card kept back, even once it's revealed.
+9. Asking for the scorecard changes nothing, and costs no move or pearl.
+10. A finished crossing's row on the scorecard agrees with its ending, and never changes.
 
 ## Other rules
-`--rules` prints the rest of the game's rules, from the tables that it plays by. With `--temper`, it
-adds the three tempers and the rule for marks.
+`--rules` prints the rest of the game's rules, from the tables that it plays by. Only with `--temper`
+does it add the three tempers and the rule for marks.
 - A card proves only that he drew it. Every card is in both decks, so none settles where the heart is.
 - The computer's crocodile makes the move that wins her the most pearls on average under her reading,
   in that crossing alone. In a tie she takes the plan with fewer moves. If that ties too, she swims
@@ -40,6 +44,18 @@ adds the three tempers and the rule for marks.
 - After a crossing, a player who is the monkey is told the most that his hand could have won.
 - Percentages and worths are rounded only for printing, so the chart can say 0%.
 - Only her combined odds are hidden in mid-river. Both boards give each topic's worth.
+
+### The scorecard
+- `score` is typed in full, in any case of letters. It works in either role, in mid-river or at an
+  ending, and the prompt follows it.
+- It has a row for each crossing dealt so far, oldest first: its number, the heart, the shore, the
+  player's pearls, the computer's pearls in the player's place, and with `--temper` her reading.
+- In mid-river, the shore and the player's pearls are dashes. The monkey sees the heart and the
+  pearls that he has to beat. For the crocodile, those are dashes too.
+- The last row adds up the pearls that are shown, with a dash as 0. With `--temper`, a line below it
+  gives the three totals of marks from the player's finished crossings.
+- A finished match prints it once, between the last line of pearls and the verdict. A match that's
+  left prints none.
 
 ### Tempers
 - Without `--temper`, the computer's monkey is a haggler, and she always takes a monkey for one.
