@@ -106,7 +106,7 @@ pub fn lesson(steps: [Step], memory: Memory, is_last: Bool) -> Text {
     rows.push([topic.name, conduct_text(conduct), marks.earned_text(conduct)])
   }
 
-  totals = Temper.all.map(temper => "{temper.name} {memory.total(temper)}").join(", ")
+  totals = memory.totals_text()
   var text = "{indented_table(rows, [:left, :left, :left])}\nMarks in all: {totals}.\n"
   if not is_last {
     text += "In the next crossing she takes him for a {memory.reading.name}.\n"

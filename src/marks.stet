@@ -47,6 +47,10 @@ pub fn Memory.new() -> Memory {
 
 pub fn Memory.total(self, temper: Temper) -> Int { @totals[Int(temper)] }
 
+pub fn Memory.totals_text(self) -> Text {
+  Temper.all.map(temper => "{temper.name} {@total(temper)}").join(", ")
+}
+
 // Her memory once she has landed from a crossing with these steps.
 pub fn Memory.after(self, steps: [Step]) -> Memory {
   // Each topic's marks are added once, to the temper that earned them.
