@@ -8,6 +8,7 @@ pub type Command =
   | move(Move)
   | next
   | look
+  | score
   | cards
   | model
   | rules
@@ -60,6 +61,7 @@ pub fn parse(line: Str, role: Role) -> Command? {
   match words {
     [] | ["next"] => :next
     ["look"] => :look
+    ["score"] => :score
     ["cards"] => :cards
     ["model"] => :model
     ["rules"] => :rules

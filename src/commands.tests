@@ -29,6 +29,12 @@ test "either player can look things up or leave" {
   expect parse("Quit", role) == :quit
 }
 
+test "score is typed in full and by itself, in any case of letters" {
+  role = each(Role.all)
+  expect parse(each("score", "SCORE", " Score "), role) == :score
+  expect parse(each("sc", "scor", "scores", "score pulse", "show score"), role) is none
+}
+
 test "no line gives a player the other role's move" (line: Text) {
   expect parse(line, :monkey) is not some(:move(_))
   expect parse(line, :crocodile) is not some(:show(_))

@@ -49,7 +49,7 @@ fn seed_told(stdout: Str) -> Int {
 }
 
 // Plays three crossings in either role, and looks everything up before, during and after each.
-const curious_play = "look\nrules\nhelp\nxyzzy\nask gaze\nsilent\nden\nden\n\n".repeat(12)
+const curious_play = "look\nscore\nrules\nhelp\nxyzzy\nask gaze\nsilent\nden\nden\n\n".repeat(12)
 
 test "the seed is told on the last line, and nowhere before it" with scenarios {
   with_game(() => {

@@ -178,6 +178,7 @@ pub const commands: Str = """
   ask TOPIC      as the crocodile, pay to ask about a topic
   swim SHORE     as the crocodile, swim a stroke toward the den or the tree
   look           see the river and the cards again
+  score          see the scorecard for the match so far
   cards          see the card frequencies
   model          see the model of silence
   rules          see all of the rules

@@ -14,6 +14,7 @@ import ./monkey
 import ./narration
 import ./river { Move, View }
 import ./rulebook
+import ./scorecard { Row }
 import ./scoring { Score }
 import ./silence { Temper }
 import ./temper_option { TemperOption }
@@ -31,6 +32,8 @@ pub type Session {
   crossing: Crossing,
   number: Int = 1,
   total: Score = Score {},
+  // The scorecard's rows for the crossings that have ended.
+  finished_rows: List<Row> = [],
   // What the crocodile has learned from the player's crossings, and what she has learned in the
   // computer's own match, which sets the score to beat.
   memory: Memory = Memory.new(),
@@ -163,6 +166,7 @@ pub fn Session.respond(edit self, line: Str) -> Text {
     } else {
       @board()
     }
+    some(:score) => @scorecard()
     some(:cards) => "\n{rulebook.card_frequencies()}\n"
     some(:model) => "\n{rulebook.model(@has_tempers())}\n"
     some(:rules) => "\n{rulebook.text(@has_tempers())}\n"
@@ -238,12 +242,26 @@ fn Session.computer_shows(edit self) -> Text {
   narration.his_cards(shown)
 }
 
+// The computer's own play of this deal. Call it before the crossing's marks are added.
+fn Session.rival(self) -> Crossing {
+  scoring.self_play(@crossing.deal, @temper, @rival_memory.reading)
+}
+
 // Shows the board for the next turn, or tells how the crossing ended.
 fn Session.finish_round(edit self) -> Text {
   shore = @crossing.view.shore() else return @board()
-  rival = scoring.self_play(@crossing.deal, @temper, @rival_memory.reading)
+  rival = @rival()
   score = scoring.of_crossing(@crossing, rival, @role)
   @total = @total.plus(score)
+  @finished_rows.push(Row {
+    number: @number,
+    heart: @crossing.deal.heart,
+    shore,
+    player: score.player,
+    computer: score.computer,
+    reading: @crossing.view.reading,
+  })
+
   if @has_tempers() {
     @memory = @memory.after(@crossing.steps)
     @rival_memory = @rival_memory.after(rival.steps)
@@ -266,6 +284,22 @@ fn Session.lesson(self) -> Text {
   if not @has_tempers() { return "" }
   debrief.lesson(@crossing.steps, @memory, is_last: @number == @length) + "\n"
 }
+
+fn Session.row_under_way(self) -> Row {
+  row = Row { number: @number, reading: @crossing.view.reading }
+  match @role {
+    :monkey => Row { ..row, heart: @crossing.deal.heart, computer: @rival().score(:monkey) }
+    // The computer's pearls say whether it chose the right shore, so they'd give the heart away
+    // too.
+    :crocodile => row
+  }
+}
+
+fn Session.rows(self) -> List<Row> {
+  if @is_ashore() { @finished_rows } else { @finished_rows + [@row_under_way()] }
+}
+
+fn Session.scorecard(self) -> Text { "\n{scorecard.text(@rows(), @memory, @has_tempers())}\n" }
 
 fn Session.next_crossing(edit self) -> Text {
   @number += 1

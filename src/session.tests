@@ -116,6 +116,7 @@ table Line | text: Str {
   tree     | "tree"
   silent   | "silent"
   look     | "look"
+  score    | "score"
   rules    | "rules"
   enter    | ""
   junk     | "xyzzy"

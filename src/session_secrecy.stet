@@ -3,13 +3,15 @@
 part of session
 
 // Whether two games differ at most in their seeds, tempers, hearts, hidden cards and nerves, and
-// in what the computer has learned in its own match.
+// in what the computer has learned in its own match. The scorecard repeats what earlier endings
+// told, so their rows have to be the same.
 fn look_alike(one: Session, other: Session) -> Bool {
   one.role == other.role
     and one.length == other.length
     and one.has_tempers() == other.has_tempers()
     and one.number == other.number
     and one.total == other.total
+    and one.finished_rows == other.finished_rows
     and one.memory == other.memory
     and one.is_over == other.is_over
     and one.crossing.view == other.crossing.view
