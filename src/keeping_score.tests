@@ -43,7 +43,7 @@ test "the monkey sees what he has to beat, and then what he won" {
     == ["1 tree tree 5 7", "in all 5 7", "Press Enter for the next crossing."]
 }
 
-test "with tempers, the scorecard has her readings and the marks" {
+test "with tempers, it has her readings and the marks, and comes unasked before the verdict" {
   var session = opened(:monkey, 1, 3, :secret)
   _ = play(edit session, ["show branch", "silent", "", "silent", "show parrot", "silent", ""])
   expect card(session.respond("score")) == [
@@ -54,6 +54,23 @@ test "with tempers, the scorecard has her readings and the marks" {
     "Marks so far: haggler 2, boaster 3, coward 6.",
     "Your turn: show (pulse, gaze, parrot) or stay silent?",
   ]
+
+  expect play(edit session, ["show gaze", "silent"]).ends_with("""
+    Pearls: you 5, the computer in your place 0. In all: 10 to 14.
+
+      crossing  heart  shore  your pearls  the computer's  reading
+             1  tree   tree             5               7  haggler
+             2  tree   den              0               7  boaster
+             3  tree   tree             5               0  coward
+        in all                         10              14
+
+    Marks so far: haggler 2, boaster 6, coward 6.
+
+    The computer beats you by 4 pearls.
+    The computer's monkey was a coward.
+    To play these deals again, use --seed 1 --temper secret
+
+    """)
 }
 
 test "the crocodile has a scorecard too, and leaving prints none" {
@@ -114,6 +131,7 @@ test "asking changes nothing, and each finished row stays as its ending told it"
     line = rng.choice(turns) else panic("there are turns")
     reply = asking.respond(line)
     expect reply == quiet.respond(line)
+    expect reply.count("crossing  heart") == if quiet.is_over { 1 } else { 0 }
     if not reply.contains("Pearls: ") { continue }
 
     // What a monkey was shown in mid-river is what the ending then tells.
@@ -123,13 +141,12 @@ test "asking changes nothing, and each finished row stays as its ending told it"
     expect before[told.size] == "{told.size + 1} {known}{last_cell}"
 
     told.push("{told.size + 1} {told_by(reply)}{last_cell}")
-    if quiet.is_over { break }
-
-    after = card(asking.respond("score"))
+    after = card(if quiet.is_over { reply } else { asking.respond("score") })
+    expect after[..told.size] == told
     expect after[told.size] == "in all " + between(reply, "In all: ", ".").replace(" to ", " ")
     if option is not none {
       expect after[told.size + 1] == "Marks so far: " + between(reply, "Marks in all: ", "\n")
-      reading = between(reply, "she takes him for a ", ".")
+      if not quiet.is_over { reading = between(reply, "she takes him for a ", ".") }
     }
   }
 

@@ -276,7 +276,10 @@ fn Session.finish_round(edit self) -> Text {
   }
 
   story += scoring.report(score, @total)
-  if @is_over { story += "\n" + scoring.verdict(@total) + @parting_words() }
+  if @is_over {
+    story += @scorecard() + scoring.verdict(@total) + @parting_words()
+  }
+
   story
 }
 

@@ -22,6 +22,9 @@ for role in monkey crocodile; do
   test "$(grep -c '^In the next crossing ' out)" = 99
   test "$(grep -c '.\{80\}' out)" = 0
   tail -n 2 out | grep -q "^The computer's monkey was a "
+
+  # Its one scorecard has every crossing.
+  test "$(grep -Ec '^ +[0-9]+ +(tree|chest) +(tree|den) ' out)" = 100
 done
 
 # With no --seed, each run deals from a new one, even when the runs start in the same second.
