@@ -49,6 +49,7 @@ fn new_crossing(seed: Int, number: Int, reading: Temper) -> Crossing {
 
 pub fn Session.new(role: Role, seed: Int, length: Length, option: TemperOption? = none) -> Session {
   claim result.number == 1 and result.crossing.deal == new_crossing(seed, 1, :haggler).deal
+  claim result.finished_rows.is_empty()
   claim result.option == option and result.temper == temper_option.temper(option, seed)
 
   // She takes any monkey for a haggler at first.
@@ -64,6 +65,7 @@ pub fn Session.open(edit self) -> Text {
   claim @crossing.deal == old @crossing.deal and @option == old @option and @temper == old @temper
   claim @crossing.view.reading == old @crossing.view.reading
   claim @memory == old @memory and @rival_memory == old @rival_memory
+  claim @finished_rows == old @finished_rows
 
   // It leaves the player with the next turn.
   claim if old @crossing.turn == :monkey { @crossing.turn == @role }
@@ -139,8 +141,12 @@ pub fn Session.respond(edit self, line: Str) -> Text {
   claim if @is_over { command == :quit or @is_finished() }
   claim if command == :quit or (before.turn is not none and @is_finished()) { @is_over }
 
-  // Each crossing's scores and marks go into the totals once, as it ends.
+  // Each crossing's scores and marks go into the totals once, as it ends. Its row goes on the
+  // scorecard then, and no earlier row changes.
   claim is_tallied(old self, self)
+
+  // Asking for the scorecard changes nothing.
+  claim if command == :score { identical(self, old self) }
 
   // A line that isn't a legal turn changes nothing, unless it leaves or moves on from an ending.
   claim if not is_legal_turn(before, command)
@@ -289,6 +295,17 @@ fn Session.lesson(self) -> Text {
 }
 
 fn Session.row_under_way(self) -> Row {
+  // The crocodile's row has nothing of the deal in it.
+  claim if @role is :crocodile {
+    result == Row { number: @number, reading: @crossing.view.reading }
+  }
+
+  // The monkey is shown the same score to beat that `is_tallied` counts when he lands.
+  claim if @role is :monkey {
+    result.computer
+      == scoring.self_play(@crossing.deal, @temper, @rival_memory.reading).score(@role)
+  }
+
   row = Row { number: @number, reading: @crossing.view.reading }
   match @role {
     :monkey => Row { ..row, heart: @crossing.deal.heart, computer: @rival().score(:monkey) }
@@ -324,7 +341,9 @@ spec fn is_tallied(before: Session, after: Session) -> Bool {
   opaque
   remembers_the_same = after.memory == before.memory and after.rival_memory == before.rival_memory
   if before.is_ashore() or not after.is_ashore() {
-    return after.total == before.total and remembers_the_same
+    return after.total == before.total
+      and after.finished_rows == before.finished_rows
+      and remembers_the_same
   }
 
   // Nothing that the player does goes into the computer's own match.
@@ -332,6 +351,17 @@ spec fn is_tallied(before: Session, after: Session) -> Bool {
   score = scoring.of_crossing(after.crossing, rival, after.role)
   after.total.player == before.total.player + score.player
     and after.total.computer == before.total.computer + score.computer
+    and after.finished_rows
+      == before.finished_rows + [
+        Row {
+          number: before.number,
+          heart: before.crossing.deal.heart,
+          shore: after.crossing.view.shore(),
+          player: score.player,
+          computer: score.computer,
+          reading: before.crossing.view.reading,
+        },
+      ]
     and if before.option is none {
       remembers_the_same
     } else {
