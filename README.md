@@ -31,6 +31,20 @@ question, so a good card may be worth holding back. The crocodile wins 40 for ch
 that goes with the heart. You win the match by earning more than the computer does in your role,
 with the same deals.
 
+### The scorecard
+
+Type `score`, in mid-river or at an ending, to see the match so far. It costs nothing, and a
+finished match prints it before the verdict.
+
+      crossing  heart  shore  your pearls  the computer's
+             1  tree   tree             5               7
+             2  tree   -                -               7
+        in all                          5              14
+
+The last column is what the computer wins in your place with that deal. As the crocodile, you see it
+and the heart only once you've landed, since either would give his secret away. With `--temper`, the
+card also has her reading in each crossing, and the marks so far.
+
 ### Tempers
 
 With `--temper haggler`, `boaster` or `coward`, the computer's monkey has that temper's habits all
@@ -58,6 +72,15 @@ The proofs are about calls that return. They don't rule out a panic.
   scores follow from the shore, the heart and the pearls paid.
 - Each crossing's scores are added to the match's totals once. Moving on from an ending starts the
   next crossing, and the match ends with the last one. Printing the totals is only tested.
+
+**The scorecard**
+- Asking for it changes nothing.
+- A crossing's row is recorded once, on landing, with its number, heart, shore and reading, and the
+  same pearls that go into the match's totals. It never changes after that.
+- In mid-river, the monkey's row has the score to beat that will be counted when he lands, and the
+  crocodile's has only the number and her reading.
+- Printing the rows, their sums and the marks is only tested, and so is that they agree with the
+  words of each ending.
 
 **The odds**
 - Her combined odds are exactly those from counting all 625 hands, by the card frequencies and the
@@ -87,8 +110,9 @@ The proofs are about calls that return. They don't rule out a panic.
   sides just as it does against a player. So its crocodile can't peek there either. It has the same
   temper and its own marks, and nothing that the player does goes into it.
 - A player who is the crocodile reads the same words whatever the seed, the temper, the heart and
-  the hidden cards, as long as the monkey shows the same cards and the marks are the same. That
-  holds in every crossing and whatever she types, until she lands or quits.
+  the hidden cards, as long as the monkey shows the same cards, and the marks and the finished
+  crossings' rows are the same. That holds in every crossing and whatever she types, `score`
+  included, until she lands or quits.
 - In either role, a reply depends on the seed only through the deals so far and the temper, and on
   the temper only through the cards that he shows and the score to beat, unless it ends the game.
   The game ends only when the player quits or the last crossing is over.
@@ -114,6 +138,7 @@ how long a reply takes.
   each temper, read rightly, her odds and her expected winnings match what happens.
 - The screen: reading commands, the boards, the story, the printed totals and marks, the chart, the
   monkey's hindsight, and that no percentage is shown in mid-river.
+- A finished match prints its scorecard once, and one that's left prints none.
 - No way of playing any of the 625 hands, under any reading, makes the referee or the computer's
   crocodile panic.
 - The exit codes for a failed read, a full disk and a closed pipe.
