@@ -66,8 +66,8 @@ The proofs are about calls that return. They don't rule out a panic.
 - A legal turn is played as it was read, and one that's refused changes nothing. Reading the words
   of a line is only tested.
 - The crocodile pays once for each question and for nothing else. She never pays twice about one
-  topic, or to ask about a card that she has seen. She may ask any other question, and make any
-  stroke, just when it leaves her time to land.
+  topic, or to ask about a card that she has seen. Any other question or stroke is allowed if it
+  leaves her time to land, and refused if it doesn't.
 - Each move uses up daylight, and she always has a stroke to make and time to land. A crossing's
   scores follow from the shore, the heart and the pearls paid.
 - Each crossing's scores are added to the match's totals once. Moving on from an ending starts the
@@ -79,48 +79,51 @@ The proofs are about calls that return. They don't rule out a panic.
   same pearls that go into the match's totals. It never changes after that.
 - In mid-river, the monkey's row has the score to beat that will be counted when he lands, and the
   crocodile's has only the number and her reading.
-- Printing the rows, their sums and the marks is only tested, and so is that they agree with the
-  words of each ending.
+- The printed card is only tested: that it has every row in order, with the right sums and marks,
+  and agrees with the words of each ending.
 
 **The odds**
 - Her combined odds are exactly those from counting all 625 hands, by the card frequencies and the
-  table for her reading, whatever has been shown. They never reach certainty, and a percentage is
-  the nearest whole one. That the printed tables have those same numbers is only tested.
-- A silence is counted at the hardest that he has been pressed on its topic: asked if he has had a
-  turn after a question on it, or else afraid if he has had one beside the den, or else calm.
+  table for her reading, whatever has been shown. They never reach certainty, though the chart
+  rounds them to the nearest percent, which can be 0%. That the printed tables have the numbers that
+  she goes by is only tested.
+- A silence is counted at the hardest that he has been pressed on its topic. That's "asked" once he
+  has had a turn after a question on it, or else "afraid" once he has had a turn beside the den, or
+  else "calm".
 - On each topic, under any reading, silence counts against him, and more so the harder he's pressed.
 - The computer's monkey shows just the cards that his temper's table gives for his rolls, always
   in the order of the topics. With the same hand and rolls, he plays the same wherever his heart is.
 
 **Tempers and readings**
 - The computer's monkey keeps one temper all match. It's the one that was named, or a haggler
-  without the option.
-- She takes him for a haggler at first, and always does without the option. A reading lasts a whole
-  crossing.
-- With the option, each topic's marks are added once, on landing. Her next reading has the most
-  marks. In a tie she keeps her reading if she can, and else prefers haggler, then boaster. Which
-  marks a topic earns is only tested.
+  without `--temper`.
+- Her reading is the temper that she takes him for, and it lasts a whole crossing. It's haggler at
+  first, and always is without `--temper`.
+- With `--temper`, each topic's marks are added once, on landing. Her next reading is the temper
+  with the most marks. In a tie she keeps her reading if she can, and else prefers haggler, then
+  boaster. Which marks a topic earns is only tested.
 - Two matches with the same cards shown and moves made give her the same marks and readings,
   whatever the tempers, the hearts and the cards kept back.
 
 **The secrets**
 - The computer's crocodile picks each move from what's public, which depends only on the cards shown
   and the moves made. Any move that she picks is legal.
-- The score to beat comes from the same role and the same deal, with the computer playing both
-  sides just as it does against a player. So its crocodile can't peek there either. It has the same
-  temper and its own marks, and nothing that the player does goes into it.
-- A player who is the crocodile reads the same words whatever the seed, the temper, the heart and
-  the hidden cards, as long as the monkey shows the same cards, and the marks and the finished
-  crossings' rows are the same. That holds in every crossing and whatever she types, `score`
-  included, until she lands or quits.
-- In either role, a reply depends on the seed only through the deals so far and the temper, and on
-  the temper only through the cards that he shows and the score to beat, unless it ends the game.
-  The game ends only when the player quits or the last crossing is over.
-- A deal depends only on the seed and the crossing's number. That the deals differ is only tested.
+- The score to beat comes from the computer's own match, with the same role, deal and temper, and
+  its own marks. It plays both sides just as it does against a player, so its crocodile can't peek
+  there either. Given the deals, nothing that the player does changes that score.
+- In mid-river, a player who is the crocodile learns nothing of the seed, the temper, the heart or
+  the hidden cards, beyond the cards that he shows and what earlier endings told her. That holds
+  whatever she types, `score` included, until she lands or quits.
+- In either role, the seed isn't told until the player quits or the last crossing is over. Before
+  that, it affects a reply only through the deals so far and a secret temper.
+- A secret temper isn't told until then either, though the cards that he shows and the score to beat
+  can hint at it. So would the marks in the computer's own match. They're never printed, but that's
+  proved only for each crossing's opening, and for the crocodile in mid-river.
+- A deal depends only on the seed and the crossing's number. One part of that is only tested: that
+  her reading has no effect on it. So is that the deals differ.
 
-The proofs about what a player reads are in src/session_secrecy.stet. They stop at the text that a
-session returns, so printing it, and all else in src/main.stet, is only tested. They say nothing of
-how long a reply takes.
+The proofs about what a player reads are in src/session_secrecy.stet. They cover the text of each
+reply, and not how long it takes. Printing that text, and all else in src/main.stet, is only tested.
 
 ## What's only tested
 
