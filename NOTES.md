@@ -1,10 +1,7 @@
 # Notes
 
 ## Open questions
-- **What should the crocodile's scorecard give in mid-river?** The ticket has a row for the crossing
-  under way, with the heart and the computer's pearls, but its cases show that row only to the
-  monkey. Either cell would tell her where the heart is, against rule 4, so both are dashes for her
-  until she lands.
+None.
 
 ## Rules that must always hold
 1. The monkey can't show a card that he doesn't hold, and a card that's shown stays shown.
@@ -51,7 +48,8 @@ does it add the three tempers and the rule for marks.
 - It has a row for each crossing dealt so far, oldest first: its number, the heart, the shore, the
   player's pearls, the computer's pearls in the player's place, and with `--temper` her reading.
 - In mid-river, the shore and the player's pearls are dashes. The monkey sees the heart and the
-  pearls that he has to beat. For the crocodile, those are dashes too.
+  pearls that he has to beat, though those can hint at a secret temper. For the crocodile, both are
+  dashes too.
 - The last row adds up the pearls that are shown, with a dash as 0. With `--temper`, a line below it
   gives the three totals of marks from the player's finished crossings.
 - A finished match prints it once, between the last line of pearls and the verdict. A match that's
