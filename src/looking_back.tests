@@ -1,4 +1,5 @@
 // Hindsight beside the computer's pearls, checked by what's on the screen.
+import random
 import ./session { Session }
 import ./temper_option { TemperOption }
 
@@ -66,4 +67,64 @@ test "without tempers, hindsight names no reading" {
   var session = opened(1, 5, none)
   expect play(edit session, ["branch", "s"])
     .contains("\nThat hand could have won 7 pearls, with these turns:\n")
+}
+
+fn between(printed: Str, start: Str, end: Str) -> Text {
+  rest = printed.cut_text(start).1 else panic("{start} wasn't printed")
+  rest.cut_text(end).0
+}
+
+fn number_between(printed: Str, start: Str, end: Str) -> Int {
+  between(printed, start, end).to_int() else panic("no number follows {start}")
+}
+
+// The most that an ending says the hand could have won, and the sentence that says so. `reading`
+// is the one on the crossing's board, if it had one.
+fn best_told(ending: Str, reading: Text?) -> (Int, Text) {
+  (nobody, subject): (Text, Text) = match reading {
+    some(name) => ("Taken for a {name}, no monkey", "Taken for a {name}, you")
+    none => ("No monkey", "That hand")
+  }
+
+  if ending.contains("his way out") {
+    return (0, "{nobody} could have talked his way out with that hand.")
+  }
+
+  if ending.contains("could have won more") {
+    won = number_between(ending, "Pearls: you ", ",")
+    return (won, "{nobody} could have won more with that hand.")
+  }
+
+  best = number_between(ending, "could have won ", " ")
+  (best, "{subject} could have won {best} pearls, with these turns:")
+}
+
+const turns: [Str; 6] = ["pulse", "branch", "gaze", "parrot", "silent", "silent"]
+
+test "however he plays, hindsight names his board's reading, and says why just when it's outdone" {
+  set_time_limit(120s)
+  option = each<TemperOption?>(none, :haggler, :boaster, :coward, :secret)
+  var rng = random.new(1), times_outdone = 0
+  for seed in 0..20 {
+    var session = Session.new(:monkey, seed, 3, option)
+    var reply = session.open()
+    loop {
+      reading = option.map(_ => between(reply, "She takes you for a ", "."))
+      while not reply.contains("Pearls: ") {
+        reply = session.respond(rng.choice(turns) else panic("there are turns"))
+      }
+
+      (best, sentence) = best_told(reply, reading)
+      is_outdone = number_between(reply, "the computer in your place ", ".") > best
+      expect reply.contains("\n{why}\nPearls: ") == is_outdone
+      expect reply.count(why) == if is_outdone { 1 } else { 0 }
+      expect reply.lines().has(sentence)
+      if is_outdone { times_outdone += 1 }
+      if session.is_over { break }
+      reply = session.respond("")
+    }
+  }
+
+  // Without tempers there's only one reading, so the computer can't pass the best.
+  expect (times_outdone > 0) == (option is not none)
 }
