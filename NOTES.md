@@ -19,6 +19,8 @@ None.
    real temper, a heart or a card kept back, even once it's revealed.
 9. Asking for the scorecard changes nothing, and costs no move or pearl.
 10. A finished crossing's row on the scorecard agrees with its ending, and never changes.
+11. Hindsight never gives a best below the computer's pearls without saying why. The marks and the
+    reading in the computer's own match are never printed.
 
 ## Other rules
 `--rules` prints the rest of the game's rules, from the tables that it plays by. Only with `--temper`
@@ -66,6 +68,9 @@ does it add the three tempers and the rule for marks.
   monkey's board, the chart and his hindsight all follow her reading.
 - Each board names her reading. Each ending gives what each topic earned, the three totals, and her
   next reading if a crossing remains. `look` repeats them.
+- Hindsight names her reading in the crossing just ended: "Taken for a coward, …". Just when the
+  computer's pearls for that crossing exceed hindsight's best, a line before the pearls says that she
+  read it differently in its own match.
 - A player who is the crocodile sees each silence's worth under all three tempers. Her reading and
   chart come from her own crossings.
 - The score to beat comes from the computer's own match, on the same deals, with the same temper and

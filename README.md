@@ -56,6 +56,9 @@ he shows and when, and in the next crossing goes by the temper with the most. So
 trick that worked once changes what your silence is worth. As the crocodile, you see each silence's
 worth under all three tempers. `model` has the tables and the rule for marks.
 
+The computer in your place plays its own match, where she may read it differently. So as the monkey,
+you can see it win more than your hand could have, and the ending then says why.
+
 ## What's proved
 
 The proofs are about calls that return. They don't rule out a panic.
@@ -141,6 +144,8 @@ reply, and not how long it takes. Printing that text, and all else in src/main.s
   each temper, read rightly, her odds and her expected winnings match what happens.
 - The screen: reading commands, the boards, the story, the printed totals and marks, the chart, the
   monkey's hindsight, and that no percentage is shown in mid-river.
+- With tempers, hindsight names her reading. It says why just when the computer won more than its
+  best.
 - A finished match prints its scorecard once, and one that's left prints none.
 - No way of playing any of the 625 hands, under any reading, makes the referee or the computer's
   crocodile panic.

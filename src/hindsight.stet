@@ -4,6 +4,7 @@ import ./cards { Card }
 import ./crocodile
 import ./crossing { Crossing }
 import ./deal { Deal }
+import ./scoring { Score }
 import ./silence { Temper }
 
 // Each choice of cards to show, beginning with silence.
@@ -46,12 +47,23 @@ fn script(ended: Crossing) -> List<Text> {
   })
 }
 
-pub fn advice(deal: Deal, reading: Temper, won: Int) -> Text {
+pub fn advice(deal: Deal, reading: Temper, score: Score, has_tempers: Bool) -> Text {
   best = best_ending(Crossing.new(deal, reading))
-  if pearls(best) == 0 {
-    return "No monkey could have talked his way out with that hand.\n"
+  most = pearls(best)
+  no_monkey: Text = if has_tempers { "Taken for a {reading.name}, no monkey" } else { "No monkey" }
+  subject: Text = if has_tempers { "Taken for a {reading.name}, you" } else { "That hand" }
+  var text: Text = if most == 0 {
+    "{no_monkey} could have talked his way out with that hand.\n"
+  } else if most == score.player {
+    "{no_monkey} could have won more with that hand.\n"
+  } else {
+    "{subject} could have won {most} pearls, with these turns:\n  {script(best).join(", ")}\n"
   }
 
-  if pearls(best) == won { return "No monkey could have won more with that hand.\n" }
-  "That hand could have won {pearls(best)} pearls, with these turns:\n  {script(best).join(", ")}\n"
+  // The search tries every way to play under this reading, so only another reading can beat it.
+  if score.computer > most {
+    text += "The computer won more because she read it differently in its own match.\n"
+  }
+
+  text
 }

@@ -4,7 +4,7 @@ fn dealt(draws: [Lean?; 4]) -> Deal { Deal { heart: :tree, draws, nerves: [0; 4]
 
 test "a hand of blanks or bad cards is hopeless" {
   draws = each<[Lean?; 4]>([none; 4], [:strong_chest; 4])
-  expect advice(dealt(draws), each(Temper.all), 0)
+  expect advice(dealt(draws), each(Temper.all), Score {}, has_tempers: false)
     == "No monkey could have talked his way out with that hand.\n"
 }
 
@@ -38,7 +38,7 @@ test "every hand has a best ending, and its turns fit on a line" {
   (reading, pulse, branch) = (each(Temper.all), each(draws), each(draws))
   for gaze in draws {
     for parrot in draws {
-      told = advice(dealt([pulse, branch, gaze, parrot]), reading, 0)
+      told = advice(dealt([pulse, branch, gaze, parrot]), reading, Score {}, has_tempers: false)
       expect told.starts_with("No monkey could have talked")
         or [5, 6, 7, 8].any(won => told.starts_with("That hand could have won {won} pearls"))
       expect told.lines().all(line => line.size < 80)

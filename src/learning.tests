@@ -80,7 +80,9 @@ test "a tie keeps her reading, and hindsight follows it" {
 
   third = play(edit session, ["show gaze", "silent"])
   expect chart(third) == ["78% swims for the tree", "78% swims for the tree"]
-  expect third.contains("No monkey could have won more with that hand.\nPearls: you 5,")
+  expect third.contains(
+    "Taken for a coward, no monkey could have won more with that hand.\nPearls: you 5,"
+  )
   expect has_marks(third, 2, 6, 6, "coward")
 
   // Without the option, she still takes him for a haggler in that crossing.

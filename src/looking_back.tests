@@ -105,7 +105,7 @@ test "however he plays, hindsight names his board's reading, and says why just w
   set_time_limit(120s)
   option = each<TemperOption?>(none, :haggler, :boaster, :coward, :secret)
   var rng = random.new(1), times_outdone = 0
-  for seed in 0..20 {
+  for seed in 0..50 {
     var session = Session.new(:monkey, seed, 3, option)
     var reply = session.open()
     loop {

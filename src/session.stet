@@ -278,7 +278,7 @@ fn Session.finish_round(edit self) -> Text {
   var story = "{narration.ending(@crossing.deal.heart, shore)}\n\n{debrief.text(@crossing)}\n"
   story += @lesson()
   if @role is :monkey {
-    story += hindsight.advice(@crossing.deal, @crossing.view.reading, score.player)
+    story += hindsight.advice(@crossing.deal, @crossing.view.reading, score, @has_tempers())
   }
 
   story += scoring.report(score, @total)

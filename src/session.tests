@@ -373,8 +373,8 @@ fn check_report(reply: Str, session: Session, rival: Crossing, edit total: Score
   expect reply.contains(debrief.text(crossing))
   lesson = debrief.lesson(crossing.steps, session.memory, session.number == session.length)
   expect reply.contains("{lesson}\n") == (session.option is not none)
-  expect reply.contains(hindsight.advice(crossing.deal, crossing.view.reading, score.player))
-    == (session.role is :monkey)
+  advice = hindsight.advice(crossing.deal, crossing.view.reading, score, session.option is not none)
+  expect reply.contains(advice) == (session.role is :monkey)
   expect reply.contains(scoring.verdict(total)) == (session.number == session.length)
 }
 
