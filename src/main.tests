@@ -158,3 +158,28 @@ test "a secret temper is told just before the hint, and naming it plays the same
       == "{played}The computer's monkey was a {temper}.\n{hint} secret\n"
   })
 }
+
+test "the hint gives the match's length unless it's five" with scenarios {
+  with_game(() => {
+    eight = run_command("--as crocodile --seed 11 --crossings 8", input: "t\nt\n\n".repeat(8))
+    expect eight.stdout.ends_with(
+      "\nThe computer beats you by 147 pearls.\n"
+        + "To play these deals again, use --seed 11 --crossings 8\n"
+    )
+
+    options = "--as monkey --seed 160 --temper haggler --crossings 2"
+    expect run_command(options, input: "gaze\nparrot\ns\n\ns\nparrot\n").stdout
+      .ends_with("\nTo play these deals again, use --seed 160 --crossings 2 --temper haggler\n")
+    expect run_command("--as monkey --seed 1 --crossings 5", input: "branch\ns\nquit\n").stdout
+      .ends_with("\nTo play these deals again, use --seed 1\n")
+  })
+}
+
+test "a long hint has its options on a line of their own" with scenarios {
+  with_game(() => {
+    options = "--seed 1234567890123456789 --crossings 12 --temper secret"
+    expect run_command("--as monkey {options}", input: "quit\n").stdout.ends_with(
+      "\nThe computer's monkey was a coward.\nTo play these deals again, use\n{options}\n"
+    )
+  })
+}
