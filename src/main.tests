@@ -183,3 +183,35 @@ test "a long hint has its options on a line of their own" with scenarios {
     )
   })
 }
+
+// All that follows the hint's words, whether on their line or the next.
+fn options_told(stdout: Str) -> Text {
+  options = stdout.cut_text("\nTo play these deals again, use").1 else panic("there was no hint")
+  options.trim()
+}
+
+test "the hint's options alone play the same whole match, in the same role" with scenarios {
+  set_time_limit(120s)
+  with_game(() => {
+    role = "--as {each("monkey", "crocodile")}"
+    length = each("", " --crossings 1", " --crossings 5", " --crossings 6")
+    others = each("", " --temper coward", " --temper secret --seed {Int.min_value()}")
+    input = "silent\nden\n\n".repeat(each(3, 30))
+    first = run_command(role + length + others, input: input)
+    expect run_command("{role} {options_told(first.stdout)}", input: input) == first
+  })
+}
+
+test "the hint breaks just when it would pass 80 columns, and then fits" with scenarios {
+  with_game(() => {
+    length = each("", " --crossings 12", " --crossings {Int.max_value()}")
+    temper = each("", " --temper secret", " --temper haggler")
+    for seed in List.filled_by(19, zeros => Int(10).pow(zeros)) + [Int.min_value()] {
+      options = "--seed {seed}{length}{temper}"
+      stdout = run_command("--as crocodile {options}").stdout
+      whole = "To play these deals again, use {options}"
+      expect stdout.ends_with(if whole.size <= 80 { "\n{whole}\n" } else { ", use\n{options}\n" })
+      expect stdout.lines().all(line => line.size <= 80)
+    }
+  })
+}
