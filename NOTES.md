@@ -21,6 +21,7 @@ None.
 10. A finished crossing's row on the scorecard agrees with its ending, and never changes.
 11. Hindsight never gives a best below the computer's pearls without saying why. The marks and the
     reading in the computer's own match are never printed.
+12. The replay hint's options, with the same role and the same lines typed, play the same whole match.
 
 ## Other rules
 `--rules` prints the rest of the game's rules, from the tables that it plays by. Only with `--temper`
@@ -37,6 +38,8 @@ does it add the three tempers and the rule for marks.
 - A line may be of any length, and takes memory in proportion.
 - The deals depend only on the seed, which is printed when the match is finished or left, and not
   before. No crossing's deal says anything about another's.
+- The replay hint gives `--seed`, then `--crossings` with the whole length unless that's five, then
+  any `--temper`, and no role. If it would pass 80 columns, the options go on a line of their own.
 - A game that's killed, or whose input can't be read, tells neither its seed nor a secret temper.
 - Without `--seed`, each game draws a new seed of up to 19 digits. With nine digits, a search could
   find it from four crossings' endings, and so give away the fifth.

@@ -133,10 +133,10 @@ reply, and not how long it takes. Printing that text, and all else in src/main.s
 - The heart, the cards and the computer monkey's rolls come at the published rates. No draw or roll
   says anything about another, beyond what the heart does, and no crossing's about a later one's.
 - Each game without `--seed` gets a new seed of up to 19 digits, and the deals use all of it. A
-  match that's finished or left prints it on the last line and nowhere else, and it plays the same
-  match again.
+  match that's finished or left prints it on the last line and nowhere else. With the same role and
+  lines, the options in that hint play the same whole match again.
 - A secret temper is each of the three a third of the time, and says nothing about any deal. It's
-  told just before the last line, and naming it plays the same match.
+  told just before the hint, and naming it plays the same match.
 - However a crossing with a full hand goes, it earns the marks that a plain model of the rule gives.
 - Every row of the published tables has the numbers that the game plays by.
 - In every position and under each reading, the computer's crocodile finds a move, which wins the

@@ -68,7 +68,7 @@ test "with tempers, it has her readings and the marks, and comes unasked before 
 
     The computer beats you by 4 pearls.
     The computer's monkey was a coward.
-    To play these deals again, use --seed 1 --temper secret
+    To play these deals again, use --seed 1 --crossings 3 --temper secret
 
     """)
 }
@@ -83,7 +83,7 @@ test "the crocodile has a scorecard too, and leaving prints none" {
     "Press Enter for the next crossing.",
   ]
   expect session.respond("quit")
-    == "You leave the river.\nTo play these deals again, use --seed 11\n"
+    == "You leave the river.\nTo play these deals again, use --seed 11 --crossings 3\n"
 }
 
 test "until she lands, the crocodile sees neither the heart nor the computer's pearls, even in a sum" {

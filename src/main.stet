@@ -4,16 +4,16 @@ import io
 import ./commands
 import ./crossing { Role }
 import ./rulebook
-import ./session { Length, Session }
+import ./session { Length, Session, default_length }
 import ./temper_option { TemperOption }
 
 // A persuasion duel between a monkey and a crocodile.
 data Options {
-  role: Role?,            // the role to play. You're asked if it's left out
-  crossings: Length = 5,  // the number of crossings in the match
-  seed: Int?,             // deal the same cards as another game with this seed
-  temper: TemperOption?,  // the monkey's habits
-  rules: Bool,            // print the rules, and don't play
+  role: Role?,                         // the role to play. You're asked if it's left out
+  crossings: Length = default_length,  // the number of crossings in the match
+  seed: Int?,                          // deal the same cards as another game with this seed
+  temper: TemperOption?,               // the monkey's habits
+  rules: Bool,                         // print the rules, and don't play
 }
 
 Options is cli.Cli {

@@ -41,11 +41,18 @@ test "a seed gives the same match again, and another seed gives another" with sc
   })
 }
 
+// All that follows the hint's words, whether on their line or the next.
+fn options_told(stdout: Str) -> Text {
+  options = stdout.cut_text("\nTo play these deals again, use").1 else panic("there was no hint")
+  options.trim()
+}
+
 // The seed that a game's last line gives away.
 fn seed_told(stdout: Str) -> Int {
   last = stdout.lines().last() else panic("nothing was printed")
-  last.strip_prefix("To play these deals again, use --seed ")?.to_int()
-    else panic("no seed was told")
+  expect last.ends_with(options_told(stdout))
+  ["--seed", seed, ..] = options_told(stdout).words().list() else panic("no seed was told")
+  seed.to_int() else panic("the seed isn't a number")
 }
 
 // Plays three crossings in either role, and looks everything up before, during and after each.
@@ -149,7 +156,7 @@ test "a secret temper is told just before the hint, and naming it plays the same
     options = "--as {each("monkey", "crocodile")} --crossings 3 --seed {seed} --temper"
     input = each(Text("quit\n"), "den\nden\nquit\n", curious_play)
     temper = temper_option.temper(:secret, seed).name
-    hint = "To play these deals again, use --seed {seed} --temper"
+    hint = "To play these deals again, use --seed {seed} --crossings 3 --temper"
     played = run_command("{options} {temper}", input: input).stdout
         .strip_suffix("{hint} {temper}\n")
       else panic("the hint comes last")
@@ -182,12 +189,6 @@ test "a long hint has its options on a line of their own" with scenarios {
       "\nThe computer's monkey was a coward.\nTo play these deals again, use\n{options}\n"
     )
   })
-}
-
-// All that follows the hint's words, whether on their line or the next.
-fn options_told(stdout: Str) -> Text {
-  options = stdout.cut_text("\nTo play these deals again, use").1 else panic("there was no hint")
-  options.trim()
 }
 
 test "the hint's options alone play the same whole match, in the same role" with scenarios {

@@ -21,6 +21,9 @@ import ./temper_option { TemperOption }
 
 pub type Length = Int where it >= 1, "must be at least 1"
 
+pub const default_length = 5
+const screen_width = 80
+
 pub type Session {
   role: Role,
   seed: Int,
@@ -329,10 +332,18 @@ fn Session.next_crossing(edit self) -> Text {
 
 // The seed gives away every deal, so it's only told at the end, as a secret temper is.
 fn Session.parting_words(self) -> Text {
-  hint = "To play these deals again, use --seed {@seed}"
-  option = @option else return "{hint}\n"
-  told: Text = if option is :secret { "The computer's monkey was a {@temper.name}.\n" } else { "" }
-  "{told}{hint} --temper {option.name}\n"
+  told: Text = if @option == :secret { "The computer's monkey was a {@temper.name}.\n" } else { "" }
+  told + replay_hint(@seed, @length, @option)
+}
+
+fn replay_hint(seed: Int, length: Length, option: TemperOption?) -> Text {
+  var options = "--seed {seed}"
+  if length != default_length { options += " --crossings {length}" }
+  if option is some(temper) { options += " --temper {temper.name}" }
+
+  words = "To play these deals again, use"
+  gap = if words.size + 1 + options.size <= screen_width { " " } else { "\n" }
+  "{words}{gap}{options}\n"
 }
 
 spec fn Session.is_finished(self) -> Bool { @crossing.turn is none and @number == @length }

@@ -21,7 +21,8 @@ for role in monkey crocodile; do
   test "$(grep -c '^Marks in all: ' out)" = 100
   test "$(grep -c '^In the next crossing ' out)" = 99
   test "$(grep -c '.\{80\}' out)" = 0
-  tail -n 2 out | grep -q "^The computer's monkey was a "
+  tail -n 3 out | head -n 1 | grep -q "^The computer's monkey was a "
+  test "$(tail -n 1 out)" = '--seed -9223372036854775808 --crossings 100 --temper secret'
 
   # Its one scorecard has every crossing.
   test "$(grep -Ec '^ +[0-9]+ +(tree|chest) +(tree|den) ' out)" = 100
