@@ -216,3 +216,29 @@ test "the hint breaks just when it would pass 80 columns, and then fits" with sc
     }
   })
 }
+
+const question = "Will you be the monkey or the crocodile? (monkey, crocodile, quit)\n"
+
+test "the rules can be read before choosing a role" with scenarios {
+  with_game(() => {
+    pages: List<Text> = [
+      rulebook.commands,
+      rulebook.text(false),
+      rulebook.card_frequencies(),
+      rulebook.model(false),
+    ]
+    answers = pages.map(page => "\n{page}\n{question}").join("")
+    at_once = run_command("--seed 1", input: "m\n").stdout
+    expect at_once.contains("{question}\n=== Crossing 1 of 5 ===\nYour heart ")
+    expect run_command("--seed 1", input: "HELP\nrules\ncards\nmodel\nscore\nm\n").stdout
+      == at_once.replace(question, "{question}{answers}\n{question}")
+  })
+}
+
+test "the rules before a role is chosen have the tempers, and don't tell a secret one"
+    with scenarios {
+  with_game(() => {
+    stdout = run_command("--seed {each(1..6)} --temper secret", input: "rules\n").stdout
+    expect stdout.cut_text(question).1 == "\n{rulebook.text(true)}\n{question}"
+  })
+}
