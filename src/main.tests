@@ -242,3 +242,42 @@ test "the rules before a role is chosen have the tempers, and don't tell a secre
     expect stdout.cut_text(question).1 == "\n{rulebook.text(true)}\n{question}"
   })
 }
+
+// What's printed in answer to a line that's typed at this prompt, as far as the next prompt.
+fn answer(options: Str, prompt: Str, line: Str) -> Text {
+  stdout = run_command(options, input: "{line}\n").stdout
+  after = stdout.cut_text(prompt).1 else panic("there was no prompt")
+  (printed, some(_)) = after.cut_text(prompt) else return ""
+  printed
+}
+
+test "whatever can be looked up without a match reads the same at the question as in play"
+    with scenarios {
+  with_game(() => {
+    options = "--seed 1{each("", " --temper coward", " --temper secret")}"
+    prompt = "Your turn: show (pulse, branch, gaze) or stay silent?\n"
+
+    // A command that's added to the published list is tried here too.
+    listed = rulebook.commands.lines().filter(line => line.contains("  see "))
+    for word in listed.map(line => Text(line.cut(' ').0)) + ["help", "?"] {
+      needs_a_match = word == "look" or word == "score"
+      for line in [copy word, " {word.upper_ascii()},\t"] {
+        in_play = answer("{options} --as monkey", prompt, line)
+        expect in_play.lines().size > 3
+        expect answer(options, question, line) == if needs_a_match { Text("\n") } else { in_play }
+      }
+    }
+  })
+}
+
+test "at the question, the start of a role still chooses it, and other lines bring it back"
+    with scenarios {
+  with_game(() => {
+    (line, role) = each(("mo", "monkey"), ("c", "crocodile"))
+    expect run_command("--seed 1", input: "{line}\n").stdout.replace("\n{question}", "")
+      == run_command("--seed 1 --as {role}").stdout
+    for other in ["", "next", "mod", "card", "rule", "help me", "silent", "pulse", "den"] {
+      expect answer("--seed 1", question, other) == "\n"
+    }
+  })
+}
