@@ -32,6 +32,8 @@ does it add the three tempers and the rule for marks.
   before she asks, and for the den before the tree.
 - She can't ask about a topic whose card is shown. Her score can be negative.
 - A line with any mistake in it is refused whole. An empty line is never taken for silence.
+- At the question about roles, `help`, `?`, `rules`, `cards` and `model` print what they do in play,
+  and it's asked again. Any other line but a role or `quit` only brings it back.
 - The end of the input is the same as `quit`, and exits with 0. A match that's left has no verdict.
 - Input that can't be read ends the game with 1, and a closed pipe with 141. If its output can't be
   written, as on a full disk, it plays on, and then says so and exits with 101.

@@ -24,7 +24,8 @@ either role. After each crossing you see the hidden cards, and how the computer'
     out/monkey-heart --rules --temper secret              # its rules
 
 As the monkey, type `show pulse gaze` or `silent`. As the crocodile, type `ask pulse`, `swim den` or
-`swim tree`. `help` lists the rest.
+`swim tree`. `help` lists the rest. You can read `help`, `rules`, `cards` and `model` before you
+choose a role, too.
 
 The monkey wins 5 pearls for reaching the tree, and then keeps the pearl that she paid for each
 question, so a good card may be worth holding back. The crocodile wins 40 for choosing the shore

@@ -2,6 +2,7 @@
 import ./cards { Topic }
 import ./crossing { Role }
 import ./river { Move, Shore }
+import ./rulebook { Page }
 
 pub type Command =
   | show(List<Topic>)  // With no topics, the monkey stays silent.
@@ -9,10 +10,7 @@ pub type Command =
   | next
   | look
   | score
-  | cards
-  | model
-  | rules
-  | help
+  | look_up(Page)
   | quit
 
 // The position of the one name that begins with this word.
@@ -62,10 +60,10 @@ pub fn parse(line: Str, role: Role) -> Command? {
     [] | ["next"] => :next
     ["look"] => :look
     ["score"] => :score
-    ["cards"] => :cards
-    ["model"] => :model
-    ["rules"] => :rules
-    ["help" | "?"] => :help
+    ["cards"] => :look_up(:cards)
+    ["model"] => :look_up(:model)
+    ["rules"] => :look_up(:rules)
+    ["help" | "?"] => :look_up(:help)
     ["quit" | "q"] => :quit
     else => if role is :monkey { parse_monkey(words) } else { parse_crocodile(words) }
   }

@@ -24,8 +24,8 @@ test "the crocodile can't give a monkey's command, or two at once" {
 
 test "either player can look things up or leave" {
   role = each(Role.all)
-  expect parse("cards", role) == :cards
-  expect parse("?", role) == :help
+  expect parse("cards", role) == :look_up(:cards)
+  expect parse("?", role) == :look_up(:help)
   expect parse("Quit", role) == :quit
 }
 

@@ -31,19 +31,23 @@ fn read_line(edit input: io.Reader) -> Text {
 }
 
 // Returns none if the player leaves without choosing.
-fn ask_role(edit input: io.Reader) -> Role? {
+fn ask_role(edit input: io.Reader, has_tempers: Bool) -> Role? {
   loop {
     Console.print("\nWill you be the monkey or the crocodile? (monkey, crocodile, quit)")
     line = read_line(edit input)
     if commands.parse_role(line) is some(role) { return role }
-    if commands.parse(line, :monkey) == :quit { return none }
+    match commands.parse(line, :monkey) {
+      some(:quit) => return none
+      some(:look_up(page)) => print_lines("\n{rulebook.look_up(page, has_tempers)}")
+      else => {}
+    }
   }
 }
 
 fn play(options: Options) {
   print_lines(rulebook.introduction() + rulebook.mention_of_tempers)
   var input = io.stdin()
-  role = options.role else ask_role(edit input) else return
+  role = options.role else ask_role(edit input, has_tempers: options.temper is not none) else return
 
   // Each ending reveals about nine bits of the seed, so a short one could be found in mid-match.
   seed = options.seed else Random.below(Int.max_value())

@@ -6,6 +6,18 @@ import ./odds
 import ./river { daylight, escape_prize, question_price, right_shore_prize, strokes_to_shore }
 import ./silence { Pressure, Temper, chances, still_hidden }
 
+// What a player can look up, in a match or before one.
+pub type Page = cards | model | rules | help
+
+pub fn look_up(page: Page, has_tempers: Bool) -> Text {
+  match page {
+    :cards => card_frequencies()
+    :model => model(has_tempers)
+    :rules => text(has_tempers)
+    :help => commands
+  }
+}
+
 pub fn text(has_tempers: Bool) -> Text {
   [introduction(), the_river(), card_frequencies(), model(has_tempers), commands].join("\n")
 }

@@ -176,10 +176,7 @@ pub fn Session.respond(edit self, line: Str) -> Text {
       @board()
     }
     some(:score) => @scorecard()
-    some(:cards) => "\n{rulebook.card_frequencies()}\n"
-    some(:model) => "\n{rulebook.model(@has_tempers())}\n"
-    some(:rules) => "\n{rulebook.text(@has_tempers())}\n"
-    some(:help) => "\n{rulebook.commands}\n"
+    some(:look_up(page)) => "\n{rulebook.look_up(page, @has_tempers())}\n"
     some(:quit) => {
       @is_over = true
       "You leave the river.\n" + @parting_words()
