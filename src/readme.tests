@@ -14,10 +14,14 @@ fn played(paragraph: Str) -> Text {
 
 fn unindented(block: Str) -> Text { block.lines().map(line => "{line[4..]}\n").join("") }
 
-test "the chart is printed by the game that's given for it" with scenarios {
+// The game's charts and tables are indented by two, so they begin deeper than a block of commands.
+test "each screen is printed, line for line, by the game that's given above it" with scenarios {
   paragraphs = readme.split_text("\n\n").list()
-  at = paragraphs.find_where(block => block.contains("odds on the tree")) else panic("no chart")
+  expect paragraphs.any(block => block.starts_with("      The computer's odds on the tree"))
   scenarios.run(main.main, autostart: false, () => {
-    expect played(paragraphs[at - 1]).contains("\n\n{unindented(paragraphs[at])}\n")
+    for at, block in paragraphs {
+      if not block.starts_with("      ") { continue }
+      expect played(paragraphs[at - 1]).contains("\n\n{unindented(block)}\n")
+    }
   })
 }
