@@ -5,14 +5,20 @@ A persuasion duel for the terminal, in which evidence can be hidden but not forg
 The monkey says that he left his heart in the tree. Its real place is rolled in secret, and he draws
 up to four cards that tend to match it. He shows the ones that he likes. The crocodile pays to ask
 about the rest, or swims for her den or the tree, and has to judge what his silence means. You play
-either role. After each crossing you see the hidden cards, and how the computer's odds moved:
+either role. After each crossing you see the hidden cards, and how the computer's odds moved.
+
+With `--as monkey --seed 1`, type `silent`, `silent`, `show branch`, `silent`:
 
       The computer's odds on the tree             chest     |      tree
       Before a word                          50%  ##########|..........
       Silent on pulse, branch, gaze, parrot  44%  #########.|..........
-        she asks about gaze
-      Shown: No beat at his wrist            71%  ##########|####......
-      Silent on gaze                         61%  ##########|##........
+        she asks about pulse
+      Silent on pulse                        33%  #######...|..........
+        she asks about branch
+      Shown: A red bundle on a high bough    76%  ##########|#####.....
+        she swims for the tree
+        she swims for the tree
+      (Had she seen every card)              60%  ##########|##........
 
 ## Playing
 
@@ -36,6 +42,8 @@ with the same deals.
 
 Type `score`, in mid-river or at an ending, to see the match so far. It costs nothing, and a
 finished match prints it before the verdict.
+
+With `--as monkey --seed 1`, type `show branch`, `silent`, Enter, `score`:
 
       crossing  heart  shore  your pearls  the computer's
              1  tree   tree             5               7
@@ -150,6 +158,7 @@ reply, and not how long it takes. Printing that text, and all else in src/main.s
 - A finished match prints its scorecard once, and one that's left prints none.
 - No way of playing any of the 625 hands, under any reading, makes the referee or the computer's
   crocodile panic.
+- The chart and the scorecard above are what their games print.
 - The exit codes for a failed read, a full disk and a closed pipe.
 
 ## What's checked at build time and at run time
