@@ -281,3 +281,13 @@ test "at the question, the start of a role still chooses it, and other lines bri
     }
   })
 }
+
+test "the help for --as fits the screen, with both roles and what happens without it"
+    with scenarios {
+  with_game(() => {
+    help = run_command("--help").stdout
+    line = help.lines().first_where(line => line.starts_with("  --as ")) else panic("no --as")
+    expect line.size <= 80
+    expect ["monkey", "crocodile", "asked if", "left out"].all(words => line.contains(words))
+  })
+}
