@@ -291,3 +291,13 @@ test "the help for --as fits the screen, with both roles and what happens withou
     expect ["monkey", "crocodile", "asked if", "left out"].all(words => line.contains(words))
   })
 }
+
+// The session's tests measure its replies. These lines come from main.
+test "all that's printed outside a match fits the screen" with scenarios {
+  with_game(() => {
+    options = each("--help", "-h", "--rules", "") + each("", " --temper secret")
+    result = run_command(options, input: "help\nrules\ncards\nmodel\n")
+    expect result.exit_code == 0 and not result.stdout.is_empty()
+    for line in result.stdout.lines() { expect line.size <= 80 }
+  })
+}
