@@ -1,7 +1,9 @@
 # Notes
 
 ## Open questions
-None.
+- **Do the 80 columns of rule 13 cover the message for a wrong option?** I took them for the game's
+  screens and `--help`. Such a message is one line on standard error, worded by the library, and a
+  few are longer. The one for `--temper sly` has 85 columns.
 
 ## Rules that must always hold
 1. The monkey can't show a card that he doesn't hold, and a card that's shown stays shown.
@@ -22,6 +24,7 @@ None.
 11. Hindsight never gives a best below the computer's pearls without saying why. The marks and the
     reading in the computer's own match are never printed.
 12. The replay hint's options, with the same role and the same lines typed, play the same whole match.
+13. No line of the game's or of `--help` passes 80 columns.
 
 ## Other rules
 `--rules` prints the rest of the game's rules, from the tables that it plays by. Only with `--temper`

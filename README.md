@@ -158,6 +158,7 @@ reply, and not how long it takes. Printing that text, and all else in src/main.s
 - A finished match prints its scorecard once, and one that's left prints none.
 - No way of playing any of the 625 hands, under any reading, makes the referee or the computer's
   crocodile panic.
+- The game's lines and those of `--help` fit 80 columns.
 - The chart and the scorecard above are what their games print.
 - The exit codes for a failed read, a full disk and a closed pipe.
 

@@ -9,7 +9,7 @@ import ./temper_option { TemperOption }
 
 // A persuasion duel between a monkey and a crocodile.
 data Options {
-  role: Role?,                         // the role to play. You're asked if it's left out
+  role: Role?,                         // your role. You're asked if left out
   crossings: Length = default_length,  // the number of crossings in the match
   seed: Int?,                          // deal the same cards as another game with this seed
   temper: TemperOption?,               // the monkey's habits
