@@ -129,8 +129,9 @@ The proofs are about calls that return. They don't rule out a panic.
 - In either role, the seed isn't told until the player quits or the last crossing is over. Before
   that, it affects a reply only through the deals so far and a secret temper.
 - A secret temper isn't told until then either, though the cards that he shows and the score to beat
-  can hint at it. So would the marks in the computer's own match. They're never printed, but that's
-  proved only for each crossing's opening, and for the crocodile in mid-river.
+  can hint at it.
+- The marks and the reading in the computer's own match affect a reply only through the score to
+  beat. So hindsight can say that she read it differently there, but never names that reading.
 - A deal depends only on the seed and the crossing's number. One part of that is only tested: that
   her reading has no effect on it. So is that the deals differ.
 

@@ -124,6 +124,20 @@ pub fn replies_keep_the_temper(edit one: Session, other_temper: Temper, line: St
   look_alike(one, other) and (is_same_reply or one.is_over)
 }
 
+// The marks and the reading in the computer's own match show only in the score to beat, even when
+// hindsight says why it won more. The proofs about openings cover those here too.
+pub fn replies_keep_the_rival_memory(edit one: Session, other_memory: Memory, line: Str) -> Bool
+    fails nothing {
+  claim result
+
+  if one.is_over or asks_for_next(one, line) { return true }
+
+  var other = Session { ..one, rival_memory: other_memory }
+  if score_to_beat(one) != score_to_beat(other) { return true }
+
+  one.respond(line) == other.respond(line) and look_alike(one, other)
+}
+
 fn score_to_beat(session: Session) -> Int? {
   rival = scoring.self_play(session.crossing.deal, session.temper, session.rival_memory.reading)
   rival.score(session.role)
