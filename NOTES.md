@@ -23,7 +23,8 @@
 10. A finished crossing's row on the scorecard agrees with its ending, and never changes.
 11. Hindsight never gives a best below the computer's pearls without saying why. The marks and the
     reading in the computer's own match are never printed.
-12. The replay hint's options, with the same role and the same lines typed, play the same whole match.
+12. The replay hint's options, with the same role and the same lines typed, play the same whole
+    match.
 13. No line of the game's or of `--help` passes 80 columns.
 
 ## Other rules
@@ -77,8 +78,8 @@ does it add the three tempers and the rule for marks.
 - Each board names her reading. Each ending gives what each topic earned, the three totals, and her
   next reading if a crossing remains. `look` repeats them.
 - Hindsight names her reading in the crossing just ended: "Taken for a coward, …". Just when the
-  computer's pearls for that crossing exceed hindsight's best, a line before the pearls says that she
-  read it differently in its own match.
+  computer's pearls for that crossing exceed hindsight's best, a line before the pearls says that
+  she read it differently in its own match.
 - A player who is the crocodile sees each silence's worth under all three tempers. Her reading and
   chart come from her own crossings.
 - The score to beat comes from the computer's own match, on the same deals, with the same temper and
