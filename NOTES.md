@@ -1,10 +1,5 @@
 # Notes
 
-## Open questions
-- **Do the 80 columns of rule 13 cover the message for a wrong option?** I took them for the game's
-  screens and `--help`. Such a message is one line on standard error, worded by the library, and a
-  few are longer. The one for `--temper sly` has 85 columns.
-
 ## Rules that must always hold
 1. The monkey can't show a card that he doesn't hold, and a card that's shown stays shown.
 2. The monkey may always stay silent.
@@ -25,7 +20,8 @@
     reading in the computer's own match are never printed.
 12. The replay hint's options, with the same role and the same lines typed, play the same whole
     match.
-13. No line of the game's or of `--help` passes 80 columns.
+13. No line of the game's screens or of `--help` passes 80 columns. The message for a wrong
+    option may.
 
 ## Other rules
 `--rules` prints the rest of the game's rules, from the tables that it plays by. Only with `--temper`
