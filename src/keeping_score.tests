@@ -1,27 +1,15 @@
 // The scorecard through whole matches, checked by what's on the screen.
 import random
 import ./crossing { Role }
+import ./playing { opened, play }
 import ./rulebook
-import ./session { Session }
+import ./screen { between, squeezed }
 import ./temper_option { TemperOption }
-
-// Types each line, and returns the last reply.
-fn play(edit session: Session, lines: [Str]) -> Text {
-  var reply = ""
-  for line in lines { reply = session.respond(line) }
-  reply
-}
-
-fn opened(role: Role, seed: Int, length: Int, option: TemperOption? = none) -> Session {
-  var session = Session.new(role, seed, length, option)
-  _ = session.open()
-  session
-}
 
 // The lines that follow the scorecard's heading, without blank ones and with one space between
 // words.
 fn card(printed: Str) -> List<Text> {
-  lines = printed.lines().map(line => line.words().list().join(" ")).filter(line => line != "")
+  lines = squeezed(printed).lines().map(line => Text(line)).filter(line => line != "")
   heading = lines.find_where(line => line.starts_with("crossing heart shore")) else return []
   copy lines[heading + 1..]
 }
@@ -105,11 +93,6 @@ test "a part of score isn't a command, and s still means silent" {
 test "the list of commands names score" { expect rulebook.commands.contains("\nscore ") }
 
 const turns: [Str; 8] = ["pulse", "branch", "gaze", "parrot", "den", "tree", "silent", ""]
-
-fn between(printed: Str, start: Str, end: Str) -> Text {
-  rest = printed.cut_text(start).1 else panic("{start} wasn't printed")
-  rest.cut_text(end).0
-}
 
 // A crossing's heart, shore and pearls, as its ending tells them.
 fn told_by(ending: Str) -> Text {

@@ -1,20 +1,11 @@
 // Whole matches with tempers, worked out by the owner, and checked by what's on the screen.
+import ./playing { opened, play, replies_to }
+import ./screen { squeezed }
 import ./session { Session }
 import ./temper_option { TemperOption }
 
 // The monkey's match on seed 1. No case depends on the temper, so each is tried with every option.
-fn monkeys_match() -> Session {
-  var session = Session.new(:monkey, 1, 5, each(TemperOption.all))
-  _ = session.open()
-  session
-}
-
-// Types each line, and returns all that's printed, with one space between words.
-fn play(edit session: Session, lines: [Str]) -> Text {
-  var printed = ""
-  for line in lines { printed += session.respond(line) }
-  printed.lines().map(line => "{line.words().list().join(" ")}\n").join("")
-}
+fn monkeys_match() -> Session { opened(:monkey, 1, 5, each(TemperOption.all)) }
 
 // Each of her moves in the chart, with the last odds above it.
 fn chart(printed: Str) -> List<Text> {
@@ -43,30 +34,31 @@ const boast: [Str; 3] = ["show branch", "silent", ""]
 
 test "boasting is remembered" {
   var session = monkeys_match()
-  first = play(edit session, ["show branch", "silent"])
+  first = squeezed(replies_to(edit session, ["show branch", "silent"]))
   expect chart(first) == ["83% swims for the tree", "83% swims for the tree"]
   expect first.contains("Pearls: you 5,") and has_marks(first, 0, 3, 0, "boaster")
 
-  opening = play(edit session, [""])
+  opening = squeezed(session.respond(""))
   expect opening.contains("She takes you for a boaster.")
   expect silences(opening) == ["x0.73", "x0.77", "x0.77", "x0.73"]
 
-  second = play(edit session, ["silent", "silent"])
+  second = squeezed(replies_to(edit session, ["silent", "silent"]))
   expect chart(second) == ["24% swims for the den", "21% swims for the den"]
   expect second.contains("branch silent when afraid 1 for haggler\n")
   expect has_marks(second, 4, 3, 0, "haggler")
-  expect play(edit session, [""]).contains("She takes you for a haggler.")
+  expect session.respond("").contains("She takes you for a haggler.")
 }
 
 test "she turns back" {
   var session = monkeys_match()
   _ = play(edit session, boast)
-  second = play(edit session, ["silent", "show pulse gaze parrot", "silent", "silent"])
+  second =
+    squeezed(replies_to(edit session, ["silent", "show pulse gaze parrot", "silent", "silent"]))
   expect chart(second)
     == [Text("24% swims for the den")] + List.filled(3, Text("80% swims for the tree"))
   expect second.contains("Pearls: you 5,") and has_marks(second, 1, 3, 18, "coward")
 
-  opening = play(edit session, [""])
+  opening = squeezed(session.respond(""))
   expect opening.contains("She takes you for a coward.")
   expect silences(opening) == ["x0.97", "x0.97", "x0.97", "x0.97"]
 }
@@ -74,11 +66,11 @@ test "she turns back" {
 test "a tie keeps her reading, and hindsight follows it" {
   var session = monkeys_match()
   _ = play(edit session, boast)
-  second = play(edit session, ["silent", "show parrot", "silent", ""])
+  second = squeezed(replies_to(edit session, ["silent", "show parrot", "silent", ""]))
   expect chart(second) == ["24% swims for the den", "51% asks about gaze", "45% swims for the den"]
   expect has_marks(second, 2, 3, 6, "coward")
 
-  third = play(edit session, ["show gaze", "silent"])
+  third = squeezed(replies_to(edit session, ["show gaze", "silent"]))
   expect chart(third) == ["78% swims for the tree", "78% swims for the tree"]
   expect third.contains(
     "Taken for a coward, no monkey could have won more with that hand.\nPearls: you 5,"
@@ -87,13 +79,13 @@ test "a tie keeps her reading, and hindsight follows it" {
 
   // Without the option, she still takes him for a haggler in that crossing.
   var plain = Session.new(:monkey, 1, 3), ending = ""
-  while not plain.is_over { ending = play(edit plain, ["", "silent"]) }
+  while not plain.is_over { ending = replies_to(edit plain, ["", "silent"]) }
   expect ending.contains("That hand could have won 8 pearls")
 }
 
 test "asked outranks afraid" {
   var session = monkeys_match()
-  first = play(edit session, ["silent", "silent", "silent", "show branch"])
+  first = squeezed(replies_to(edit session, ["silent", "silent", "silent", "show branch"]))
   moves = chart(first)
   expect moves.map(move => move[4..])
     == ["asks about pulse", "asks about branch", "swims for the den", "swims for the den"]
@@ -114,7 +106,7 @@ fn scores_to_beat(option: TemperOption, lines: [Str]) -> List<Text> {
     if not session.is_over { printed += session.respond(line) }
   }
 
-  while not session.is_over { printed += play(edit session, ["", "silent"]) }
+  while not session.is_over { printed += replies_to(edit session, ["", "silent"]) }
   printed.lines()
     .filter_map(line => Text((try line.cut_text("computer in your place ").1).cut('.').0))
 }
@@ -135,7 +127,7 @@ test "the score to beat stands, however the match is played" {
 test "the crocodile's board prices a silence under each temper" {
   var session = Session.new(:crocodile, 11, 5, :haggler)
   expect session.open().contains("He says nothing.\n")
-  expect play(edit session, ["look"]).contains(
+  expect squeezed(session.respond("look")).contains(
     "what you know worth haggler boaster coward\npulse (silent) x0.94 x0.94 x0.73 x0.97\n"
   )
 }

@@ -1,25 +1,14 @@
 // Hindsight beside the computer's pearls, checked by what's on the screen.
 import random
+import ./playing { opened, play }
+import ./screen { between }
 import ./session { Session }
 import ./temper_option { TemperOption }
-
-fn opened(seed: Int, length: Int, option: TemperOption?) -> Session {
-  var session = Session.new(:monkey, seed, length, option)
-  _ = session.open()
-  session
-}
-
-// Types each line, and returns the last reply.
-fn play(edit session: Session, lines: [Str]) -> Text {
-  var reply = ""
-  for line in lines { reply = session.respond(line) }
-  reply
-}
 
 const why = "The computer won more because she read it differently in its own match."
 
 test "he had no way out, though the computer found one" {
-  var session = opened(160, 2, :haggler)
+  var session = opened(:monkey, 160, 2, :haggler)
   expect play(edit session, ["gaze", "parrot", "s", "", "s", "parrot"]).contains("""
 
 
@@ -31,7 +20,7 @@ test "he had no way out, though the computer found one" {
 }
 
 test "the computer's pearls are explained when they pass the best, and not when they only pass his" {
-  var session = opened(69, 5, :haggler)
+  var session = opened(:monkey, 69, 5, :haggler)
   first = play(edit session, ["parrot", "s"])
   expect first.contains("""
     In the next crossing she takes him for a boaster.
@@ -50,7 +39,7 @@ test "the computer's pearls are explained when they pass the best, and not when 
 }
 
 test "a tie with the best needs no reason, and better turns that still fall short do" {
-  var session = opened(3, 5, :haggler)
+  var session = opened(:monkey, 3, 5, :haggler)
   expect play(edit session, ["pulse", "parrot"]).contains("""
     Taken for a haggler, no monkey could have talked his way out with that hand.
     Pearls: you 0, the computer in your place 0.
@@ -64,14 +53,9 @@ test "a tie with the best needs no reason, and better turns that still fall shor
 }
 
 test "without tempers, hindsight names no reading" {
-  var session = opened(1, 5, none)
+  var session = opened(:monkey, 1, 5)
   expect play(edit session, ["branch", "s"])
     .contains("\nThat hand could have won 7 pearls, with these turns:\n")
-}
-
-fn between(printed: Str, start: Str, end: Str) -> Text {
-  rest = printed.cut_text(start).1 else panic("{start} wasn't printed")
-  rest.cut_text(end).0
 }
 
 fn number_between(printed: Str, start: Str, end: Str) -> Int {

@@ -1,5 +1,6 @@
 import ./cards { Lean }
 import ./crossing { Crossing }
+import ./screen { squeezed }
 import ./silence { Pressure, still_hidden }
 
 // The monkey shows the picked cards that he can, and then she tries a move.
@@ -26,7 +27,7 @@ fn turns_of(deal: Deal, reading: Temper, rounds: [Round]) -> List<Crossing> {
 
 // A board's last four rows, with one space between words.
 fn topic_rows(board: Str) -> List<Text> {
-  copy board.trim_end().lines().map(line => line.words().list().join(" ")).last_items(4)
+  squeezed(board.trim_end()).lines().last_items(4).map(row => Text(row))
 }
 
 fn multiplier(weigh: fn(Place) -> Int) -> Text {

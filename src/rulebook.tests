@@ -1,9 +1,6 @@
-// The lines of a table, with one space between words.
-fn rows_of(table_text: Str) -> List<Text> {
-  table_text.lines().map(line => line.words().list().join(" "))
-}
+import ./screen { squeezed }
 
-fn has_row(table_text: Str, cells: Str) -> Bool { rows_of(table_text).has(cells) }
+fn has_row(table_text: Str, cells: Str) -> Bool { squeezed(table_text).lines().has(cells) }
 
 test "each card is published with its frequencies and its worth" {
   expect has_row(card_frequencies(), "pulse No beat at his wrist strong tree 6 2 x3.00")
@@ -20,7 +17,7 @@ test "the model of silence is published, with what silence is worth" {
 
 // The rows of the whole rulebook from this heading to the next empty line.
 fn rows_under(has_tempers: Bool, heading: Str) -> List<Text> {
-  rows = rows_of(text(has_tempers))
+  rows = squeezed(text(has_tempers)).lines().map(row => Text(row))
   expect rows.count(row => row == heading) == 1
   start = rows.find(heading) else panic("it's there once")
   below = rows[start + 1..]
