@@ -2,7 +2,7 @@
 import random
 import ./playing { opened, play }
 import ./screen { between }
-import ./session { Session }
+import ./session { Session, mixed, peek, session_with, with_deal }
 import ./temper_option { TemperOption }
 
 const why = "The computer won more because she read it differently in its own match."
@@ -111,4 +111,26 @@ test "however he plays, hindsight names his board's reading, and says why just w
 
   // Without tempers there's only one reading, so the computer can't pass the best.
   expect (times_outdone > 0) == (option is not none)
+}
+
+test "a monkey who types out the advice wins what it promised" {
+  var session = session_with(:monkey, mixed), ending = ""
+  while not session.is_over { ending = session.respond("silent") }
+  lines = ending.lines()
+  at = lines.find("That hand could have won 7 pearls, with these turns:") else panic("no advice")
+
+  var again = session_with(:monkey, mixed), printed = ""
+  for turn in lines[at + 1].split(',') { printed += again.respond(turn) }
+  expect peek(again).total.player == 7
+  expect printed.contains("No monkey could have won more with that hand.")
+}
+
+test "hindsight goes by what he won in this crossing, and not in earlier ones" {
+  var session = opened(:monkey, 1, 2)
+  _ = play(edit session, ["branch", "silent", ""])
+  expect peek(session).total.player == 5
+
+  session = with_deal(session, mixed)
+  expect play(edit session, ["silent", "silent", "pulse", "silent"])
+    .contains("No monkey could have won more with that hand.\nPearls: you 7,")
 }

@@ -1,7 +1,9 @@
-// Whole matches with tempers, worked out by the owner, and checked by what's on the screen.
+// The marks that she gives in a match with tempers, and the readings that they lead to. The cases
+// with odds and totals in them were worked out by the owner.
+import ./deal { Deal }
 import ./playing { opened, play, replies_to }
 import ./screen { squeezed }
-import ./session { Session }
+import ./session { Session, computers_match, mixed, peek, with_deal }
 import ./temper_option { TemperOption }
 
 // The monkey's match on seed 1. No case depends on the temper, so each is tried with every option.
@@ -147,4 +149,55 @@ test "a haggler shows the same cards for the same moves as the plain game's monk
   })
 
   expect told[0] == told[1] and told[0].contains("He says nothing.")
+}
+
+// Plays a crossing in which the monkey shows these topics at once, and then stays silent.
+fn show_at_once(edit session: Session, topics: Str) {
+  _ = session.respond(topics)
+  while peek(session).crossing.turn is not none { _ = session.respond("silent") }
+}
+
+test "she learns from a boast only with the option, whatever temper it names" {
+  option = each<TemperOption?>(none, :haggler, :boaster, :coward, :secret)
+  var session = Session.new(:monkey, 1, 2, option)
+  show_at_once(edit session, "branch")
+  expect peek(session).crossing.view.reading == :haggler
+  _ = session.respond("")
+  expect peek(session).crossing.view.reading == if option is none { :haggler } else { :boaster }
+}
+
+test "she learns the same, whatever the heart and the cards that he kept back" (other: Deal) {
+  var twin = other
+  twin.draws[0] = mixed.draws[0]
+  memories = [mixed, twin].map(deal => {
+    var session = with_deal(Session.new(:monkey, 0, 1, :secret), deal)
+    show_at_once(edit session, "pulse")
+    peek(session).memory
+  })
+
+  expect memories[0] == memories[1]
+}
+
+test "over a long match, the computer's crocodile comes to read each temper rightly" {
+  option = each(TemperOption.haggler, TemperOption.boaster, TemperOption.coward)
+  session = Session.new(:crocodile, each(0..3), 100, option)
+  expect computers_match(session).last()?.view.reading == peek(session).temper
+}
+
+test "looking again at an ending gives the same chart and marks, though her reading has changed" {
+  var session = Session.new(:monkey, 1, 2, :secret)
+  _ = session.respond("branch")
+  ending = session.respond("silent")
+  again = session.respond("look").trim_suffix("Press Enter for the next crossing.\n")
+  expect again.contains("she takes him for a boaster") and ending.contains(again)
+}
+
+test "a player who is the crocodile is given the reading from her own crossings" {
+  // He shows every card beside the den, and this player goes there, though the computer doesn't.
+  deal = Deal { heart: :tree, draws: [:strong_tree; 4], nerves: [5; 4] }
+  var session = with_deal(Session.new(:crocodile, 0, 2, :coward), deal)
+  _ = session.open()
+  for line in ["den", "den"] { _ = session.respond(line) }
+  expect peek(session).rival_memory.reading == :haggler
+  expect session.respond("").contains("you take him for a coward.")
 }

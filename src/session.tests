@@ -1,12 +1,67 @@
+// The conversation in one crossing. The rules that span a match are tested in the files named
+// *_in_play.tests, which share the helpers at the top of this one.
 import ./cards { Place }
 import ./river
 import ./statistics { are_independent, is_plausible }
 
 // He holds "No beat at his wrist" and "Polly has her doubts".
-const mixed = Deal { heart: :chest, draws: [:strong_tree, none, none, :mild_chest], nerves: [0; 4] }
+pub const mixed = Deal {
+  heart: :chest,
+  draws: [:strong_tree, none, none, :mild_chest],
+  nerves: [0; 4],
+}
 
-fn session_with(role: Role, deal: Deal) -> Session {
-  Session { ..Session.new(role, 0, 1), crossing: Crossing.new(deal, :haggler) }
+// The same match, with this deal in place of the one that the seed gave.
+pub fn with_deal(session: Session, deal: Deal) -> Session {
+  Session { ..session, crossing: Crossing.new(deal, session.crossing.view.reading) }
+}
+
+// A match of one crossing.
+pub fn session_with(role: Role, deal: Deal) -> Session { with_deal(Session.new(role, 0, 1), deal) }
+
+// What a session keeps to itself, for tests in other files to check its replies against.
+pub data Insides {
+  crossing: Crossing,
+  number: Int,
+  temper: Temper,
+  total: Score,
+  memory: Memory,
+  rival_memory: Memory,
+}
+
+pub fn peek(session: Session) -> Insides {
+  Insides {
+    crossing: session.crossing,
+    number: session.number,
+    temper: session.temper,
+    total: session.total,
+    memory: session.memory,
+    rival_memory: session.rival_memory,
+  }
+}
+
+// The deals of a match, without playing them.
+pub fn deals_of(seed: Int, length: Length) -> List<Deal> {
+  var session = Session.new(:monkey, seed, length)
+  var deals: List<Deal> = [session.crossing.deal]
+  for _ in 1..length {
+    _ = session.next_crossing()
+    deals.push(session.crossing.deal)
+  }
+
+  deals
+}
+
+// The match that the computer plays by itself, from this session's seed and temper.
+pub fn computers_match(session: Session) -> List<Crossing> {
+  var memory = Memory.new(), played = List<Crossing>()
+  for deal in deals_of(session.seed, session.length) {
+    crossing = scoring.self_play(deal, session.temper, memory.reading)
+    if session.option is not none { memory = memory.after(crossing.steps) }
+    played.push(crossing)
+  }
+
+  played
 }
 
 test "the monkey is told his secret and his hand" {
@@ -228,18 +283,6 @@ test "a crocodile who takes the computer's advice draws the match" (
   expect session.total.player == session.total.computer
 }
 
-test "a monkey who types out the advice wins what it promised" {
-  var session = session_with(:monkey, mixed), ending = ""
-  while not session.is_over { ending = session.respond("silent") }
-  lines = ending.lines()
-  at = lines.find("That hand could have won 7 pearls, with these turns:") else panic("no advice")
-
-  var again = session_with(:monkey, mixed), printed = ""
-  for turn in lines[at + 1].split(',') { printed += again.respond(turn) }
-  expect again.total.player == 7
-  expect printed.contains("No monkey could have won more with that hand.")
-}
-
 test "there's a warning before a shore goes out of reach, and after" {
   var session = session_with(:crocodile, mixed)
   _ = session.open()
@@ -274,18 +317,6 @@ test "the computer's crocodile plays the same, whatever the heart and the hidden
   })
 
   expect steps[0] == steps[1]
-}
-
-// The deals of a match, without playing them.
-fn deals_of(seed: Int, length: Length) -> List<Deal> {
-  var session = Session.new(:monkey, seed, length)
-  var deals: List<Deal> = [session.crossing.deal]
-  for _ in 1..length {
-    _ = session.next_crossing()
-    deals.push(session.crossing.deal)
-  }
-
-  deals
 }
 
 test "no deal comes round again, in the same match or in one with a nearby seed" {
@@ -331,18 +362,6 @@ test "the deals go by the seed, and not by the role, the match's length or the p
   }
 
   expect played == deals_of(11, 5)[..3]
-}
-
-// The match that the computer plays by itself, from this session's seed and temper.
-fn computers_match(session: Session) -> List<Crossing> {
-  var memory = Memory.new(), played = List<Crossing>()
-  for deal in deals_of(session.seed, session.length) {
-    crossing = scoring.self_play(deal, session.temper, memory.reading)
-    if session.option is not none { memory = memory.after(crossing.steps) }
-    played.push(crossing)
-  }
-
-  played
 }
 
 // The ends of the sentences that tell where a stroke led, from the den to the tree.
@@ -398,12 +417,6 @@ test "all through a match, the screen tells the strokes, the pearls and the tota
   }
 }
 
-test "hindsight goes by what he won in this crossing, and not in earlier ones" {
-  var session = Session { ..session_with(:monkey, mixed), total: Score { player: 5 } }, ending = ""
-  for turn in ["silent", "silent", "pulse", "silent"] { ending = session.respond(turn) }
-  expect ending.contains("No monkey could have won more with that hand.\nPearls: you 7,")
-}
-
 test "the computer's monkey plays by his temper all match, from the plain game's deals" {
   (option, temper) = each(
     (TemperOption.haggler, Temper.haggler),
@@ -443,59 +456,4 @@ test "a secret temper is each of the three a third of the time, and says nothing
       )
     }
   }
-}
-
-// Plays a crossing in which the monkey shows these topics at once, and then stays silent.
-fn Session.boast(edit self, topics: Str) {
-  _ = @respond(topics)
-  while not @is_ashore() { _ = @respond("silent") }
-}
-
-test "she learns from a boast only with the option, whatever temper it names" {
-  option = each<TemperOption?>(none, :haggler, :boaster, :coward, :secret)
-  var session = Session.new(:monkey, 1, 2, option)
-  session.boast("branch")
-  expect session.crossing.view.reading == :haggler
-  _ = session.respond("")
-  expect session.crossing.view.reading == if option is none { :haggler } else { :boaster }
-}
-
-test "she learns the same, whatever the heart and the cards that he kept back" (other: Deal) {
-  var twin = other
-  twin.draws[0] = mixed.draws[0]
-  memories = [mixed, twin].map(deal => {
-    var session = Session { ..session_with(:monkey, deal), option: :secret }
-    session.boast("pulse")
-    session.memory
-  })
-
-  expect memories[0] == memories[1]
-}
-
-test "over a long match, the computer's crocodile comes to read each temper rightly" {
-  option = each(TemperOption.haggler, TemperOption.boaster, TemperOption.coward)
-  session = Session.new(:crocodile, each(0..3), 100, option)
-  expect computers_match(session).last()?.view.reading == session.temper
-}
-
-test "looking again at an ending gives the same chart and marks, though her reading has changed" {
-  var session = Session.new(:monkey, 1, 2, :secret)
-  _ = session.respond("branch")
-  ending = session.respond("silent")
-  again = session.respond("look").trim_suffix(session.prompt())
-  expect again.contains("she takes him for a boaster") and ending.contains(again)
-}
-
-test "a player who is the crocodile is given the reading from her own crossings" {
-  // He shows every card beside the den, and this player goes there, though the computer doesn't.
-  deal = Deal { heart: :tree, draws: [:strong_tree; 4], nerves: [5; 4] }
-  var session = Session {
-    ..Session.new(:crocodile, 0, 2, :coward),
-    crossing: Crossing.new(deal, :haggler),
-  }
-
-  _ = session.open()
-  for line in ["den", "den"] { _ = session.respond(line) }
-  expect session.rival_memory.reading == :haggler
-  expect session.respond("").contains("you take him for a coward.")
 }
