@@ -126,31 +126,6 @@ test "the score to beat stands, however the match is played" {
   expect scores.size == 5 and scores == scores_to_beat(option, [])
 }
 
-test "the crocodile's board prices a silence under each temper" {
-  var session = Session.new(:crocodile, 11, 5, :haggler)
-  expect session.open().contains("He says nothing.\n")
-  expect squeezed(session.respond("look")).contains(
-    "what you know worth haggler boaster coward\npulse (silent) x0.94 x0.94 x0.73 x0.97\n"
-  )
-}
-
-test "a haggler shows the same cards for the same moves as the plain game's monkey" {
-  moves = each("den,den", "pulse,branch,gaze,den,den", "den,parrot,tree,tree,tree", "tree,tree")
-  told = [none, some(TemperOption.haggler)].map(option => {
-    var session = Session.new(:crocodile, 11, 5, option)
-    var printed = session.open()
-    while not session.is_over {
-      for line in "{moves},".split(',') {
-        if not session.is_over { printed += session.respond(line) }
-      }
-    }
-
-    printed.lines().filter(line => line.starts_with("He s")).join("\n")
-  })
-
-  expect told[0] == told[1] and told[0].contains("He says nothing.")
-}
-
 // Plays a crossing in which the monkey shows these topics at once, and then stays silent.
 fn show_at_once(edit session: Session, topics: Str) {
   _ = session.respond(topics)

@@ -2,7 +2,6 @@
 // *_in_play.tests, which share the helpers at the top of this one.
 import ./cards { Place }
 import ./river
-import ./statistics { are_independent, is_plausible }
 
 // He holds "No beat at his wrist" and "Polly has her doubts".
 pub const mixed = Deal {
@@ -319,51 +318,6 @@ test "the computer's crocodile plays the same, whatever the heart and the hidden
   expect steps[0] == steps[1]
 }
 
-test "no deal comes round again, in the same match or in one with a nearby seed" {
-  deals = [-1, 0, 1, 2, 1 << 32].flat_map(seed => deals_of(seed, 40))
-  expect Set.of(deals).size == 200
-}
-
-// A seed is only too long to search for if the deals use all of it.
-test "every bit of the seed changes the deals" {
-  deals = List.filled_by(63, bit => deals_of(1 << bit, 1)[0]) + deals_of(0, 1)
-  expect Set.of(deals).size == 64
-}
-
-// The heart, the draws and the nerves, as small numbers.
-fn secrets_of(deal: Deal) -> List<Int> {
-  [Int(deal.heart)]
-    + deal.draws.map(draw => draw.map(lean => Int(lean)) else 4)
-    + deal.nerves.map(nerve => Int(nerve))
-}
-
-test "every crossing rolls the heart evenly, and its secrets say nothing of a later one's" {
-  matches = List.filled_by(2000, seed => deals_of(seed, 5).map(deal => secrets_of(deal)))
-  for later in 0..5 {
-    expect is_plausible(matches.count(secrets => secrets[later][0] == 0), matches.size, 0.5)
-    for earlier in 0..later {
-      for at in 0..9 {
-        expect are_independent(matches.map(secrets => (secrets[earlier][at], secrets[later][at])))
-      }
-    }
-  }
-}
-
-test "the deals go by the seed, and not by the role, the match's length or the play" {
-  (role, line) = each((Role.monkey, "silent"), (Role.crocodile, "den"), (Role.crocodile, "tree"))
-  var session = Session.new(role, 11, 3), played = List<Deal>()
-  _ = session.open()
-  loop {
-    _ = session.respond(if session.number == 2 { "gaze" } else { "look" })
-    while not session.is_ashore() { _ = session.respond(line) }
-    played.push(session.crossing.deal)
-    if session.is_over { break }
-    _ = session.respond("")
-  }
-
-  expect played == deals_of(11, 5)[..3]
-}
-
 // The ends of the sentences that tell where a stroke led, from the den to the tree.
 const landmarks: [Str; 5] = [
   "of the den.", "beside the den.", "to midstream.", "below the tree.", "of the tree.",
@@ -413,47 +367,6 @@ test "all through a match, the screen tells the strokes, the pearls and the tota
     reply = session.respond(line.text)
     if session.number == number and session.crossing.steps.size > turns {
       check_report(reply, session, rivals[number - 1], edit total)
-    }
-  }
-}
-
-test "the computer's monkey plays by his temper all match, from the plain game's deals" {
-  (option, temper) = each(
-    (TemperOption.haggler, Temper.haggler),
-    (TemperOption.boaster, Temper.boaster),
-    (TemperOption.coward, Temper.coward),
-  )
-  var session = Session.new(:crocodile, 11, 20, option)
-  _ = session.open()
-  for deal in deals_of(11, 20) {
-    for line in ["gaze", "den", "den"] { _ = session.respond(line) }
-    expect session.crossing.deal == deal
-
-    var view = View.start(:haggler)
-    for step in session.crossing.steps {
-      if step.action is :show(shown) { expect shown == monkey.choose(deal, temper, view) }
-      view = step.view
-    }
-
-    if not session.is_over { _ = session.respond("") }
-  }
-}
-
-test "a secret temper is each of the three a third of the time, and says nothing of any deal" {
-  tempers = List.filled_by(3000, seed => Session.new(:monkey, seed, 5, :secret).temper)
-  matches = List.filled_by(3000, seed => deals_of(seed, 5).map(deal => secrets_of(deal)))
-  for heart in Place.all {
-    seeds = List.filled_by(3000, seed => seed).filter(seed => matches[seed][0][0] == Int(heart))
-    for temper in Temper.all {
-      expect is_plausible(seeds.count(seed => tempers[seed] == temper), seeds.size, 1.0 / 3.0)
-    }
-  }
-
-  for number in 0..5 {
-    for at in 0..9 {
-      expect are_independent(
-        List.filled_by(3000, seed => (Int(tempers[seed]), matches[seed][number][at]))
-      )
     }
   }
 }

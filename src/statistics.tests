@@ -1,4 +1,12 @@
 // Helpers for tests that look at many random deals.
+import ./deal { Deal }
+
+// The heart, the draws and the nerves, as small numbers.
+pub fn secrets_of(deal: Deal) -> List<Int> {
+  [Int(deal.heart)]
+    + deal.draws.map(draw => draw.map(lean => Int(lean)) else 4)
+    + deal.nerves.map(nerve => Int(nerve))
+}
 
 // Whether a count is within four standard deviations of what this chance would give.
 pub fn is_plausible(count: Int, tries: Int, chance: F64) -> Bool {
