@@ -101,31 +101,6 @@ test "asked outranks afraid" {
   expect has_marks(first, 3, 0, 0, "haggler")
 }
 
-// Types these lines, stays silent for the rest of the match, and returns the computer's scores.
-fn scores_to_beat(option: TemperOption, lines: [Str]) -> List<Text> {
-  var session = Session.new(:monkey, 1, 5, option), printed = ""
-  for line in lines {
-    if not session.is_over { printed += session.respond(line) }
-  }
-
-  while not session.is_over { printed += replies_to(edit session, ["", "silent"]) }
-  printed.lines()
-    .filter_map(line => Text((try line.cut_text("computer in your place ").1).cut('.').0))
-}
-
-test "the score to beat stands, however the match is played" {
-  option = each(TemperOption.all)
-  script = each(
-    "branch,s,,s,s",
-    "branch,s,,s,pulse gaze parrot",
-    "branch,s,,s,parrot,s,,gaze",
-    "s,s,s,branch",
-    "pulse,gaze,s,s,s,,pulse gaze parrot,s,,gaze,s,,pulse,gaze,parrot,s,s,,parrot,pulse",
-  )
-  scores = scores_to_beat(option, script.split(',').list())
-  expect scores.size == 5 and scores == scores_to_beat(option, [])
-}
-
 // Plays a crossing in which the monkey shows these topics at once, and then stays silent.
 fn show_at_once(edit session: Session, topics: Str) {
   _ = session.respond(topics)

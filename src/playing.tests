@@ -23,3 +23,19 @@ pub fn replies_to(edit session: Session, lines: [Str]) -> Text {
   for line in lines { printed += session.respond(line) }
   printed
 }
+
+// Lines for a test to pick from at random.
+pub table Line | text: Str {
+  pulse        | "pulse"
+  branch       | "branch"
+  gaze         | "gaze"
+  parrot       | "parrot"
+  den          | "den"
+  tree         | "tree"
+  silent       | "silent"
+  look         | "look"
+  score        | "score"
+  rules        | "rules"
+  enter        | ""
+  junk         | "xyzzy"
+}

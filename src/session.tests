@@ -1,7 +1,7 @@
 // The conversation in one crossing. The rules that span a match are tested in the files named
 // *_in_play.tests, which share the helpers at the top of this one.
 import ./cards { Place }
-import ./river
+import ./playing { Line }
 
 // He holds "No beat at his wrist" and "Polly has her doubts".
 pub const mixed = Deal {
@@ -20,6 +20,9 @@ pub fn session_with(role: Role, deal: Deal) -> Session { with_deal(Session.new(r
 
 // What a session keeps to itself, for tests in other files to check its replies against.
 pub data Insides {
+  role: Role,
+  length: Length,
+  has_tempers: Bool,
   crossing: Crossing,
   number: Int,
   temper: Temper,
@@ -30,6 +33,9 @@ pub data Insides {
 
 pub fn peek(session: Session) -> Insides {
   Insides {
+    role: session.role,
+    length: session.length,
+    has_tempers: session.has_tempers(),
     crossing: session.crossing,
     number: session.number,
     temper: session.temper,
@@ -161,83 +167,6 @@ test "a question that's refused costs nothing" {
   expect session.crossing.pearls_paid == 2
 }
 
-table Line | text: Str {
-  pulse    | "pulse"
-  branch   | "branch"
-  gaze     | "gaze"
-  parrot   | "parrot"
-  den      | "den"
-  tree     | "tree"
-  silent   | "silent"
-  look     | "look"
-  score    | "score"
-  rules    | "rules"
-  enter    | ""
-  junk     | "xyzzy"
-}
-
-// All that's printed before the crossing ends, and the view at that point.
-fn transcript(role: Role, deal: Deal, lines: [Line]) -> (Text, river.View) {
-  var session = session_with(role, deal)
-  var printed = session.open()
-  for line in lines {
-    reply = session.respond(line.text)
-    if session.crossing.turn is none { break }
-    printed += reply
-  }
-
-  (printed, session.crossing.view)
-}
-
-test "a player who is the crocodile reads the same words, whatever the heart and the hidden cards" (
-  deal: Deal,
-  other: Deal,
-  lines: List<Line>,
-) {
-  (printed, view) = transcript(:crocodile, deal, lines)
-
-  // Move the heart, and swap each card that stayed hidden for one that he's too timid to show.
-  var twin = Deal { ..deal, heart: if deal.heart is :tree { :chest } else { :tree } }
-  for at, clue in view.clues {
-    if clue is :shown(_) { continue }
-    twin.draws[at] = other.draws[at]
-    twin.nerves[at] = 0
-  }
-
-  expect transcript(:crocodile, twin, lines).0 == printed
-}
-
-test "neither player sees the computer's odds in mid-river" (
-  role: Role,
-  deal: Deal,
-  lines: List<Line>,
-) {
-  expect not transcript(role, deal, lines).0.contains("%")
-}
-
-test "a match waits between crossings, adds up the pearls, and ends with a verdict" {
-  var session = Session { ..session_with(:crocodile, mixed), length: 2 }
-  _ = session.open()
-  _ = session.respond("den")
-  expect session.respond("den").ends_with("""
-    Pearls: you 40, the computer in your place 38. In all: 40 to 38.
-    Press Enter for the next crossing.
-
-    """)
-  expect session.respond("den").starts_with("That crossing is over.")
-  expect session.respond("look").contains("The computer's odds on the tree")
-  expect session.total == Score { player: 40, computer: 38 }
-
-  expect session.respond("").contains("=== Crossing 2 of 2 ===")
-  _ = session.respond("tree")
-  ending = session.respond("tree")
-  expect session.is_over
-  expect session.total.player == if session.crossing.deal.heart is :tree { 80 } else { 40 }
-  expect ending.ends_with(
-    scoring.verdict(session.total) + "To play these deals again, use --seed 0 --crossings 2\n"
-  )
-}
-
 test "whatever is typed, the game answers in whole lines that fit the screen" (
   role: Role,
   seed: Int,
@@ -258,30 +187,6 @@ test "whatever is typed, the game answers in whole lines that fit the screen" (
   })
 }
 
-test "a crocodile who takes the computer's advice draws the match" (
-  seed: Int,
-  option: TemperOption?,
-) {
-  set_time_limit(120s)
-  var session = Session.new(:crocodile, seed, 3, option)
-  _ = session.open()
-  while not session.is_over {
-    line: Text = if session.is_ashore() {
-      ""
-    } else {
-      match crocodile.choose(session.crossing.view) {
-        :ask(topic) => "ask {topic.name}"
-        :swim(shore) => "swim {shore.name}"
-      }
-    }
-
-    _ = session.respond(line)
-  }
-
-  expect session.number == 3
-  expect session.total.player == session.total.computer
-}
-
 test "there's a warning before a shore goes out of reach, and after" {
   var session = session_with(:crocodile, mixed)
   _ = session.open()
@@ -293,80 +198,4 @@ test "there's a warning before a shore goes out of reach, and after" {
   _ = session.open()
   _ = session.respond("ask gaze")
   expect session.respond("tree").contains("last chance to turn back for the den.")
-}
-
-test "the computer's crocodile plays the same, whatever the heart and the hidden cards" (
-  deal: Deal,
-  other: Deal,
-  shows: [Bool; 4],
-) {
-  set_time_limit(120s)
-
-  // The twin shares only the cards that he shows.
-  var twin = other, opening = "silent"
-  shown = deal.hand().filter(card => shows[Int(card.topic)])
-  for card in shown { twin.draws[Int(card.topic)] = card.lean }
-  if not shown.is_empty() { opening = shown.map(card => card.topic.name).join(" ") }
-
-  steps = [deal, twin].map(dealt => {
-    var session = session_with(:monkey, dealt)
-    _ = session.respond(opening)
-    while not session.is_over { _ = session.respond("silent") }
-    session.crossing.steps
-  })
-
-  expect steps[0] == steps[1]
-}
-
-// The ends of the sentences that tell where a stroke led, from the den to the tree.
-const landmarks: [Str; 5] = [
-  "of the den.", "beside the den.", "to midstream.", "below the tree.", "of the tree.",
-]
-
-// Checks a reply to a turn against what the referee has recorded. `total` is kept by the caller.
-fn check_report(reply: Str, session: Session, rival: Crossing, edit total: Score) {
-  crossing = session.crossing
-  hers = crossing.steps.last_where(step => step.action is :move(_)) else panic("she has moved")
-  if hers.action is :move(:swim(_)) {
-    expect reply.contains("{landmarks[crossing.view.position + 2]}\n")
-  }
-
-  if crossing.turn is not none {
-    paid = crossing.pearls_paid.with_noun("pearl", "pearls")
-    expect reply.contains("TREE   {crossing.view.moves_left} move")
-    expect reply.contains(" till dark, {paid} paid\n")
-    return
-  }
-
-  score = scoring.of_crossing(crossing, rival, session.role)
-  total.player += score.player
-  total.computer += score.computer
-  expect reply.contains(
-    "Pearls: you {score.player}, the computer in your place {score.computer}."
-      + " In all: {total.player} to {total.computer}.\n"
-  )
-  expect reply.contains(debrief.text(crossing))
-  lesson = debrief.lesson(crossing.steps, session.memory, session.number == session.length)
-  expect reply.contains("{lesson}\n") == (session.option is not none)
-  advice = hindsight.advice(crossing.deal, crossing.view.reading, score, session.option is not none)
-  expect reply.contains(advice) == (session.role is :monkey)
-  expect reply.contains(scoring.verdict(total)) == (session.number == session.length)
-}
-
-test "all through a match, the screen tells the strokes, the pearls and the totals as they are" {
-  seed = each(0..5)
-  option = each<TemperOption?>(none, :secret)
-  var session = Session.new(each(Role.all), seed, 6, option)
-  var total = Score {}
-  var rng = random.new(seed)
-  rivals = computers_match(session)
-  _ = session.open()
-  while not session.is_over {
-    line = rng.choice(Line.all) else panic("there are lines")
-    (number, turns) = (session.number, session.crossing.steps.size)
-    reply = session.respond(line.text)
-    if session.number == number and session.crossing.steps.size > turns {
-      check_report(reply, session, rivals[number - 1], edit total)
-    }
-  }
 }
