@@ -11,6 +11,21 @@ test "the rules are published" with scenarios {
   })
 }
 
+test "--rules plays nothing, whatever the other options" with scenarios {
+  with_game(() => {
+    expect run_command("--rules --as monkey --seed 1 --crossings 2", input: "s\n")
+      == run_command("--rules")
+  })
+}
+
+test "a game's opening mentions --temper even when it's given, and the rules don't" with scenarios {
+  with_game(() => {
+    expect run_command("--temper coward").stdout.count("\nWith --temper,") == 1
+    expect not run_command(each("--rules", "--rules --temper coward")).stdout
+      .contains("With --temper,")
+  })
+}
+
 test "the game ends politely when its input does, even after bytes that aren't text"
     with scenarios {
   with_game(() => {
@@ -218,6 +233,14 @@ test "the hint breaks just when it would pass 80 columns, and then fits" with sc
 }
 
 const question = "Will you be the monkey or the crocodile? (monkey, crocodile, quit)\n"
+
+test "leaving before a role is chosen tells neither the seed nor the temper" with scenarios {
+  with_game(() => {
+    result = run_command("--seed 1 --temper secret", input: "q\n")
+    expect result.exit_code == 0
+    expect result.stdout.ends_with(question) and result.stdout.count(question) == 1
+  })
+}
 
 test "the rules can be read before choosing a role" with scenarios {
   with_game(() => {

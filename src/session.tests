@@ -1,7 +1,8 @@
 // The conversation in one crossing. The rules that span a match are tested in the files named
 // *_in_play.tests, which share the helpers at the top of this one.
 import ./cards { Place }
-import ./playing { Line }
+import ./playing { Line, opened, play }
+import ./screen { between, squeezed }
 
 // He holds "No beat at his wrist" and "Polly has her doubts".
 pub const mixed = Deal {
@@ -198,4 +199,86 @@ test "there's a warning before a shore goes out of reach, and after" {
   _ = session.open()
   _ = session.respond("ask gaze")
   expect session.respond("tree").contains("last chance to turn back for the den.")
+}
+
+const no_card_prompt = "Your turn: with no card to show, you can only stay silent.\n"
+
+// Each percentage in an ending's chart, from the top.
+fn charted_odds(ending: Str) -> Text {
+  ending.words().filter(word => word.ends_with("%")).join(" ")
+}
+
+test "a monkey with nothing but blanks can only stay silent" {
+  var session = Session.new(:monkey, 2412, 1)
+  expect session.open().ends_with(no_card_prompt)
+  expect session.respond("pulse")
+    == "You hold no pulse card, and evidence can't be forged.\n{no_card_prompt}"
+  for _ in 0..3 { expect session.respond("s").ends_with(no_card_prompt) }
+
+  ending = session.respond("s")
+  expect squeezed(ending).lines().filter_map(line => line.strip_prefix("she "))
+    == ["asks about pulse", "asks about branch", "swims for the den", "swims for the den"]
+  expect charted_odds(ending) == "50% 44% 33% 27% 25% 50%"
+  expect ending.contains("Pearls: you 0, the computer in your place 0.")
+  expect ending.contains("\nYou draw with the computer.\n")
+}
+
+test "so can one whose last card is gone" {
+  var session = opened(:monkey, 1, 1)
+  reply = session.respond("pulse branch gaze")
+  expect reply.contains("She swims to the black water beside the den.\n")
+  expect reply.ends_with(no_card_prompt)
+  expect session.respond("next") == no_card_prompt
+  expect session.respond("s").contains("She pays a pearl. \"That parrot sees everything.")
+
+  ending = session.respond("s")
+  expect ending.contains("She swims into the dark of the den.\n")
+  expect squeezed(ending).contains("48% ##########|..........\nshe swims for the den\n(Had she")
+  expect ending.contains("\nThe computer beats you by 7 pearls.\n")
+}
+
+test "the first mistake in a line is the one that's named" {
+  var session = opened(:monkey, 1, 5)
+  _ = session.respond("branch")
+  prompt = "Your turn: show (pulse, gaze) or stay silent?\n"
+  expect session.respond("branch parrot") == "She has seen your branch card.\n{prompt}"
+  expect session.respond("parrot branch")
+    == "You hold no parrot card, and evidence can't be forged.\n{prompt}"
+
+  ending = session.respond("s")
+  expect ending.contains("up onto the roots of the tree.") and ending.contains("Pearls: you 5,")
+}
+
+test "looking at an ending repeats the secrets and the chart, but not hindsight or the pearls" {
+  var session = opened(:monkey, 1, 5)
+  repeated = between(play(edit session, ["branch", "s"]), "they part as friends.\n", "That hand")
+  expect repeated.contains("He kept back:") and repeated.contains("(Had she seen every card)")
+  expect session.respond("look") == "{repeated}Press Enter for the next crossing.\n"
+}
+
+test "with the last of the daylight, she's offered only the strokes that will land her" {
+  var session = opened(:crocodile, 11, 2)
+  expect play(edit session, ["pulse", "branch", "gaze"])
+    .ends_with("\nYour turn: swim (den, tree)?\n")
+
+  board = session.respond("t")
+  prompt = "Your turn: swim (tree)?\n"
+  expect board.contains("1 move till dark, 3 pearls paid\n") and board.ends_with(prompt)
+
+  // There's no time for any question either, but the card is the reason that's given.
+  expect session.respond("pulse") == "He has shown you that card. Keep your pearl.\n{prompt}"
+  expect session.respond("t").contains("Pearls: you 37, the computer in your place 38.")
+  expect session.respond("next").starts_with("\n=== Crossing 2 of 2 ===\n")
+  expect session.respond(each("q", "quit"))
+    == "You leave the river.\nTo play these deals again, use --seed 11 --crossings 2\n"
+  expect session.is_over
+}
+
+test "the chart can round the odds to nothing, and a quick crocodile can beat the computer" {
+  var session = opened(:crocodile, 250, 1)
+  ending = play(edit session, ["d", "d"])
+  expect between(ending, "He kept back:\n", "\n\n").count("strong chest") == 4
+  expect charted_odds(ending) == "50% 44% 38% 0%"
+  expect squeezed(ending).contains("(Had she seen every card) 0% ..........|..........\n")
+  expect ending.contains("\nYou beat the computer by 2 pearls.\n")
 }
