@@ -6,7 +6,7 @@ limits src/main.stet
   // The modules for the crocodile, her odds, her marks and the view are left off this list on
   // purpose. It covers the deal's functions and not its fields, so it's claims that keep her from
   // peeking.
-  only src/crossing, src/monkey, src/narration, src/debrief, src/hindsight, src/session may use src/deal.stet
+  only src/crossing, src/monkey, src/board, src/debrief, src/hindsight, src/session may use src/deal.stet
   // Her combined odds are for her own plans and for the ending, and not for the board.
   only src/crocodile, src/debrief may use src/river.View.odds
   only src/river, src/debrief may use src/odds.of_clues

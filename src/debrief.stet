@@ -3,10 +3,11 @@
 import ./cards { Card, Topic }
 import ./crossing { Crossing, Step }
 import ./marks { Conduct, Memory }
-import ./narration { indented_table }
+import ./narration
 import ./odds { Clues, Odds }
 import ./river { View }
 import ./silence { Temper }
+import ./layout
 
 // One thing that happened. Her own moves have no odds, since they tell her nothing.
 data Beat { label: Text, odds: Odds? }
@@ -70,7 +71,7 @@ fn chart(crossing: Crossing) -> Text {
     })
   }
 
-  indented_table(rows, [:left, :right, :left])
+  layout.indented_table(rows, [:left, :right, :left])
 }
 
 fn secrets(crossing: Crossing) -> Text {
@@ -81,7 +82,7 @@ fn secrets(crossing: Crossing) -> Text {
   }
 
   rows: List<List<Text>> = hidden.map(card => [card.topic.name, card.text(), card.lean.text])
-  "The heart was in {place}. He kept back:\n{indented_table(rows, [:left, :left, :left])}"
+  "The heart was in {place}. He kept back:\n{layout.indented_table(rows, [:left, :left, :left])}"
 }
 
 pub fn text(crossing: Crossing) -> Text {
@@ -107,7 +108,7 @@ pub fn lesson(steps: [Step], memory: Memory, is_last: Bool) -> Text {
   }
 
   totals = memory.totals_text()
-  var text = "{indented_table(rows, [:left, :left, :left])}\nMarks in all: {totals}.\n"
+  var text = "{layout.indented_table(rows, [:left, :left, :left])}\nMarks in all: {totals}.\n"
   if not is_last {
     text += "In the next crossing she takes him for a {memory.reading.name}.\n"
   }

@@ -1,10 +1,11 @@
 // The match at a glance, with a row for each crossing.
 import ./cards { Place }
 import ./marks { Memory }
-import ./narration { indented_table }
+import ./narration
 import ./river { Shore }
 import ./scoring { Score }
 import ./silence { Temper }
+import ./layout
 
 // What the player may know of one crossing. A cell that has nothing to give yet is none.
 pub data Row {
@@ -46,6 +47,6 @@ pub fn text(rows: [Row], memory: Memory, has_tempers: Bool) -> Text {
   total = sums(rows)
   cells.push(["in all", "", "", "{total.player}", "{total.computer}"])
 
-  card = indented_table(cells, [:right, :left, :left, :right, :right, :left])
+  card = layout.indented_table(cells, [:right, :left, :left, :right, :right, :left])
   if has_tempers { "{card}\nMarks so far: {memory.totals_text()}.\n" } else { card }
 }

@@ -2,6 +2,7 @@
 part session_secrecy
 
 import random
+import ./board
 import ./cards { Topic }
 import ./commands { Command }
 import ./crocodile
@@ -100,8 +101,8 @@ fn Session.has_tempers(self) -> Bool { @option is not none }
 fn Session.board(self) -> Text {
   match @role {
     :monkey =>
-      narration.monkey_board(@crossing.deal, @crossing.view, @crossing.pearls_paid, @has_tempers())
-    :crocodile => narration.crocodile_board(@crossing.view, @crossing.pearls_paid, @has_tempers())
+      board.monkey_board(@crossing.deal, @crossing.view, @crossing.pearls_paid, @has_tempers())
+    :crocodile => board.crocodile_board(@crossing.view, @crossing.pearls_paid, @has_tempers())
   }
 }
 
@@ -110,8 +111,8 @@ fn Session.prompt(self) -> Text {
   if @is_ashore() { return "Press Enter for the next crossing.\n" }
 
   match @role {
-    :monkey => narration.monkey_prompt(@crossing.deal, @crossing.view)
-    :crocodile => narration.crocodile_prompt(@crossing.view)
+    :monkey => board.monkey_prompt(@crossing.deal, @crossing.view)
+    :crocodile => board.crocodile_prompt(@crossing.view)
   }
 }
 
