@@ -40,31 +40,29 @@ fn reading_line(words: Str, view: View, has_tempers: Bool) -> Text {
   if has_tempers { "  {words} a {view.reading.name}.\n" } else { "" }
 }
 
-// Each topic's row sets what its card is worth beside what silence would be.
+// A topic's row sets what its card is worth beside what silence would be.
+fn monkey_row(deal: Deal, view: View, topic: Topic) -> List<Text> {
+  (held, if_shown): (Text, Text) = match deal.card_on(topic) {
+    some(card) => (card.text(), worth(view.reading, topic, :shown(card.lean)))
+    none => ("(a blank)", "-")
+  }
+
+  pressure = view.pressure(topic)
+  (if_silent, note): (Text, Text) = if view.clue(topic) is :shown(_) {
+    ("-", "shown")
+  } else {
+    (
+      worth(view.reading, topic, :silent(pressure)),
+      if pressure is :calm { "" } else { pressure.name },
+    )
+  }
+
+  [topic.name, held, if_shown, if_silent, note]
+}
+
 pub fn monkey_board(deal: Deal, view: View, pearls_paid: Int, has_tempers: Bool) -> Text {
   var rows: List<List<Text>> = [["", "your hand", "if shown", "if silent", ""]]
-  for topic in Topic.all {
-    pressure = view.pressure(topic)
-    silence = worth(view.reading, topic, :silent(pressure))
-    note = if pressure is :calm { "" } else { pressure.name }
-    rows.push(match deal.card_on(topic) {
-      none => [topic.name, "(a blank)", "-", silence, note]
-      some(card) if view.clue(topic) is :shown(_) => [
-        topic.name,
-        card.text(),
-        worth(view.reading, topic, :shown(card.lean)),
-        "-",
-        "shown",
-      ]
-      some(card) => [
-        topic.name,
-        card.text(),
-        worth(view.reading, topic, :shown(card.lean)),
-        silence,
-        note,
-      ]
-    })
-  }
+  for topic in Topic.all { rows.push(monkey_row(deal, view, topic)) }
 
   heading = river(view, pearls_paid) + reading_line("She takes you for", view, has_tempers)
   "\n{heading}\n{layout.indented_table(rows, [:left, :left, :right, :right, :left])}\n"
