@@ -62,6 +62,18 @@ pub fn Crossing.new(deal: Deal, reading: Temper) -> Crossing {
   Crossing { deal, view: View.start(reading), turn: :monkey, pearls_paid: 0, steps: [] }
 }
 
+// The first of these topics on which the monkey can't show a card, and why.
+pub fn Crossing.refusal_to_show(self, topics: [Topic]) -> (Topic, BadShow)? {
+  claim (result is none) == can_show(self, topics)
+
+  for topic in topics {
+    if @deal.card_on(topic) is none { return (topic, :not_held) }
+    if @view.clue(topic) is :shown(_) { return (topic, :already_shown) }
+  }
+
+  none
+}
+
 // The monkey's turn.
 pub fn Crossing.show(edit self, shown: [Card]) {
   // He may show any cards that he holds and hasn't shown, and no others.
@@ -163,6 +175,12 @@ pub fn Crossing.score(self, role: Role) -> Int? {
     :monkey => if shore == :tree { escape_prize + @pearls_paid } else { 0 }
     :crocodile =>
       (if shore.right_for == @deal.heart { right_shore_prize } else { 0 }) - @pearls_paid
+  }
+}
+
+pub spec fn can_show(crossing: Crossing, topics: [Topic]) -> Bool {
+  every topic in topics {
+    crossing.deal.card_on(topic) is not none and crossing.view.clue(topic) is :silent(_)
   }
 }
 

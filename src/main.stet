@@ -3,8 +3,9 @@ import cli
 import io
 import ./commands
 import ./crossing { Role }
+import ./length_option { Length, default_length }
 import ./rulebook
-import ./session { Length, Session, default_length }
+import ./session { Session }
 import ./temper_option { TemperOption }
 
 // A persuasion duel between a monkey and a crocodile.

@@ -6,10 +6,11 @@ import ./board
 import ./cards { Topic }
 import ./commands { Command }
 import ./crocodile
-import ./crossing { Crossing, Role }
+import ./crossing { Crossing, Role, can_show }
 import ./deal { Deal }
 import ./debrief
 import ./hindsight
+import ./length_option { Length }
 import ./marks { Memory }
 import ./monkey
 import ./narration
@@ -19,11 +20,6 @@ import ./scorecard { Row }
 import ./scoring { Score }
 import ./silence { Temper }
 import ./temper_option { TemperOption }
-
-pub type Length = Int where it >= 1, "must be at least 1"
-
-pub const default_length = 5
-const screen_width = 80
 
 pub type Session {
   role: Role,
@@ -90,7 +86,7 @@ fn Session.set_out(edit self) -> Text {
     :crocodile => narration.boast + @computer_shows()
   }
 
-  "\n=== Crossing {@number} of {@length} ===\n{scene}{@board()}"
+  "\n{narration.heading(@number, @length)}{scene}{@board()}"
 }
 
 fn Session.is_ashore(self) -> Bool { @crossing.turn is none }
@@ -108,7 +104,7 @@ fn Session.board(self) -> Text {
 
 fn Session.prompt(self) -> Text {
   if @is_over { return "" }
-  if @is_ashore() { return "Press Enter for the next crossing.\n" }
+  if @is_ashore() { return narration.prompt_ashore }
 
   match @role {
     :monkey => board.monkey_prompt(@crossing.deal, @crossing.view)
@@ -166,8 +162,8 @@ pub fn Session.respond(edit self, line: Str) -> Text {
   }
 
   reply: Text = match commands.parse(line, @role) {
-    none => "I didn't follow that. Type help for the commands.\n"
-    some(:show(_) | :move(_)) if @is_ashore() => "That crossing is over.\n"
+    none => narration.not_understood
+    some(:show(_) | :move(_)) if @is_ashore() => narration.crossing_is_over
     some(:show(topics)) => @show(topics)
     some(:move(move)) => @move(move)
     some(:next) => if @is_ashore() { @next_crossing() } else { "" }
@@ -180,26 +176,11 @@ pub fn Session.respond(edit self, line: Str) -> Text {
     some(:look_up(page)) => "\n{rulebook.look_up(page, @has_tempers())}\n"
     some(:quit) => {
       @is_over = true
-      "You leave the river.\n" + @parting_words()
+      narration.leaving + @parting_words()
     }
   }
 
   reply + @prompt()
-}
-
-// Why the monkey can't show his cards on these topics, or none if he can.
-fn refusal_to_show(crossing: Crossing, topics: [Topic]) -> Text? {
-  claim (result is none) == can_show(crossing, topics)
-
-  for topic in topics {
-    if crossing.deal.card_on(topic) is none {
-      return "You hold no {topic.name} card, and evidence can't be forged.\n"
-    }
-
-    if crossing.view.clue(topic) is :shown(_) { return "She has seen your {topic.name} card.\n" }
-  }
-
-  none
 }
 
 fn Session.show(edit self, topics: [Topic]) -> Text {
@@ -214,7 +195,9 @@ fn Session.show(edit self, topics: [Topic]) -> Text {
   claim if before.turn is not none and @is_finished() { @is_over }
   claim is_tallied(old self, self)
 
-  if refusal_to_show(@crossing, topics) is some(reason) { return reason }
+  if @crossing.refusal_to_show(topics) is some((topic, reason)) {
+    return narration.refusal_to_show(topic, reason)
+  }
 
   shown = @crossing.deal.cards_on(topics)
   @crossing.show(shown) catch _ { panic("it's his turn, and he holds these unshown cards") }
@@ -235,7 +218,7 @@ fn Session.move(edit self, move: Move) -> Text {
   claim if before.turn is not none and @is_finished() { @is_over }
   claim is_tallied(old self, self)
 
-  if @crossing.view.refusal(move) is some(reason) { return "{narration.refusal(reason)}\n" }
+  if @crossing.view.refusal(move) is some(reason) { return narration.refusal_to_move(reason) }
 
   @crossing.move(move) catch _ { panic("it's her turn, and the move is legal") }
   var story = "\n" + narration.your_move(move, @crossing.view)
@@ -330,18 +313,8 @@ fn Session.next_crossing(edit self) -> Text {
 
 // The seed gives away every deal, so it's only told at the end, as a secret temper is.
 fn Session.parting_words(self) -> Text {
-  told: Text = if @option == :secret { "The computer's monkey was a {@temper.name}.\n" } else { "" }
-  told + replay_hint(@seed, @length, @option)
-}
-
-fn replay_hint(seed: Int, length: Length, option: TemperOption?) -> Text {
-  var options = "--seed {seed}"
-  if length != default_length { options += " --crossings {length}" }
-  if option is some(temper) { options += " --temper {temper.name}" }
-
-  words = "To play these deals again, use"
-  gap = if words.size + 1 + options.size <= screen_width { " " } else { "\n" }
-  "{words}{gap}{options}\n"
+  told: Text = if @option == :secret { narration.temper_revealed(@temper) } else { "" }
+  told + narration.replay_hint(@seed, @length, @option)
 }
 
 spec fn Session.is_finished(self) -> Bool { @crossing.turn is none and @number == @length }
@@ -377,12 +350,6 @@ spec fn is_tallied(before: Session, after: Session) -> Bool {
       after.memory == before.memory.after(after.crossing.steps)
         and after.rival_memory == before.rival_memory.after(rival.steps)
     }
-}
-
-spec fn can_show(crossing: Crossing, topics: [Topic]) -> Bool {
-  every topic in topics {
-    crossing.deal.card_on(topic) is not none and crossing.view.clue(topic) is :silent(_)
-  }
 }
 
 spec fn is_legal_turn(crossing: Crossing, command: Command?) -> Bool {
