@@ -13,6 +13,10 @@ pub fn Score.plus(self, other: Score) -> Score {
   Score { player: @player + other.player, computer: @computer + other.computer }
 }
 
+pub fn Score.minus(self, other: Score) -> Score {
+  Score { player: @player - other.player, computer: @computer - other.computer }
+}
+
 pub fn self_play(deal: Deal, temper: Temper, reading: Temper) -> Crossing {
   // The computer's own crossing always ends, and on a shore.
   claim terminates

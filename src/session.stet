@@ -10,13 +10,14 @@ import ./crossing { Crossing, Role, can_show }
 import ./deal { Deal }
 import ./debrief
 import ./hindsight
+import ./ledger { Entry, Ledger }
 import ./length_option { Length }
 import ./marks { Memory }
 import ./monkey
 import ./narration
-import ./river { Move, View }
+import ./river { Move, Shore, View }
 import ./rulebook
-import ./scorecard { Row }
+import ./scorecard
 import ./scoring { Score }
 import ./silence { Temper }
 import ./temper_option { TemperOption }
@@ -31,13 +32,7 @@ pub type Session {
   // The crossing that's under way or has just ended, and its number, from 1.
   crossing: Crossing,
   number: Int = 1,
-  total: Score = Score {},
-  // The scorecard's rows for the crossings that have ended.
-  finished_rows: List<Row> = [],
-  // What the crocodile has learned from the player's crossings, and what she has learned in the
-  // computer's own match, which sets the score to beat.
-  memory: Memory = Memory.new(),
-  rival_memory: Memory = Memory.new(),
+  ledger: Ledger = Ledger.new(),
   pub readonly is_over: Bool = false,
 }
 
@@ -49,12 +44,12 @@ fn new_crossing(seed: Int, number: Int, reading: Temper) -> Crossing {
 
 pub fn Session.new(role: Role, seed: Int, length: Length, option: TemperOption? = none) -> Session {
   claim result.number == 1 and result.crossing.deal == new_crossing(seed, 1, :haggler).deal
-  claim result.finished_rows.is_empty()
+  claim result.ledger.entries.is_empty()
   claim result.option == option and result.temper == temper_option.temper(option, seed)
 
   // She takes any monkey for a haggler at first.
   claim result.crossing.view.reading == :haggler
-  claim result.memory == Memory.new() and result.rival_memory == Memory.new()
+  claim result.ledger.memory == Memory.new() and result.ledger.rival_memory == Memory.new()
 
   temper = temper_option.temper(option, seed)
   Session { role, seed, length, option, temper, crossing: new_crossing(seed, 1, :haggler) }
@@ -64,8 +59,7 @@ pub fn Session.new(role: Role, seed: Int, length: Length, option: TemperOption? 
 pub fn Session.open(edit self) -> Text {
   claim @crossing.deal == old @crossing.deal and @option == old @option and @temper == old @temper
   claim @crossing.view.reading == old @crossing.view.reading
-  claim @memory == old @memory and @rival_memory == old @rival_memory
-  claim @finished_rows == old @finished_rows
+  claim @ledger == old @ledger
 
   // It leaves the player with the next turn.
   claim if old @crossing.turn == :monkey { @crossing.turn == @role }
@@ -127,12 +121,12 @@ pub fn Session.respond(edit self, line: Str) -> Text {
   } else {
     before.turn is none
       and @number == old @number + 1
-      and @crossing.deal == new_crossing(@seed, @number, @memory.reading).deal
+      and @crossing.deal == new_crossing(@seed, @number, @ledger.memory.reading).deal
   }
 
   // A reading lasts a whole crossing, and the next one's comes from her memory.
   claim @crossing.view.reading
-    == if @number == old @number { before.view.reading } else { @memory.reading }
+    == if @number == old @number { before.view.reading } else { @ledger.memory.reading }
 
   // Moving on from an ending always starts the next crossing.
   claim if before.turn is none and command == :next { @number == old @number + 1 }
@@ -141,8 +135,8 @@ pub fn Session.respond(edit self, line: Str) -> Text {
   claim if @is_over { command == :quit or @is_finished() }
   claim if command == :quit or (before.turn is not none and @is_finished()) { @is_over }
 
-  // Each crossing's scores and marks go into the totals once, as it ends. Its row goes on the
-  // scorecard then, and no earlier row changes.
+  // Each crossing goes into the ledger once, as it ends, and its scores and marks into the totals.
+  // No earlier entry changes.
   claim is_tallied(old self, self)
 
   // Asking for the scorecard changes nothing.
@@ -167,7 +161,7 @@ pub fn Session.respond(edit self, line: Str) -> Text {
     some(:show(topics)) => @show(topics)
     some(:move(move)) => @move(move)
     some(:next) => if @is_ashore() { @next_crossing() } else { "" }
-    some(:look) => if @is_ashore() { "\n{debrief.text(@crossing)}\n{@lesson()}" } else { @board() }
+    some(:look) => if @is_ashore() { @debriefing() } else { @board() }
     some(:score) => @scorecard()
     some(:look_up(page)) => "\n{rulebook.look_up(page, @has_tempers())}\n"
     some(:quit) => {
@@ -228,82 +222,54 @@ fn Session.computer_shows(edit self) -> Text {
   narration.his_cards(shown)
 }
 
-// The computer's own play of this deal. Call it before the crossing's marks are added.
-fn Session.rival(self) -> Crossing {
-  scoring.self_play(@crossing.deal, @temper, @rival_memory.reading)
-}
-
-// Shows the board for the next turn, or tells how the crossing ended.
+// Ends a round with the board for the next one, or with the crossing's ending if they've landed.
 fn Session.finish_round(edit self) -> Text {
   shore = @crossing.view.shore() else return @board()
-  rival = @rival()
-  score = scoring.of_crossing(@crossing, rival, @role)
-  @total = @total.plus(score)
-  @finished_rows.push(Row {
-    number: @number,
-    heart: @crossing.deal.heart,
-    shore,
-    player: score.player,
-    computer: score.computer,
-    reading: @crossing.view.reading,
-  })
-
-  if @has_tempers() {
-    @memory = @memory.after(@crossing.steps)
-    @rival_memory = @rival_memory.after(rival.steps)
-  }
-
+  score = @ledger.record(@number, @crossing, @role, @temper, @has_tempers())
   @is_over = @number == @length
+  @ending(shore, score)
+}
 
-  var story = "{narration.ending(@crossing.deal.heart, shore)}\n\n{debrief.text(@crossing)}\n"
-  story += @lesson()
+fn Session.ending(self, shore: Shore, score: Score) -> Text {
+  proved require @is_ashore()
+
+  var story = "{narration.ending(@crossing.deal.heart, shore)}\n{@debriefing()}"
   if @role is :monkey {
     story += hindsight.advice(@crossing.deal, @crossing.view.reading, score, @has_tempers())
   }
 
-  story += scoring.report(score, @total)
+  story += scoring.report(score, @ledger.total())
   if @is_over {
-    story += @scorecard() + scoring.verdict(@total) + @parting_words()
+    story += @scorecard() + scoring.verdict(@ledger.total()) + @parting_words()
   }
 
   story
 }
 
-fn Session.lesson(self) -> Text {
-  if not @has_tempers() { return "" }
-  debrief.lesson(@crossing.steps, @memory, is_last: @number == @length) + "\n"
-}
+// The part of an ending that `look` repeats.
+fn Session.debriefing(self) -> Text {
+  proved require @is_ashore()
 
-fn Session.row_under_way(self) -> Row {
-  // The crocodile's row has nothing of the deal in it.
-  claim if @role is :crocodile {
-    result == Row { number: @number, reading: @crossing.view.reading }
+  var text = "\n{debrief.text(@crossing)}\n"
+  if @has_tempers() {
+    text += debrief.lesson(@crossing.steps, @ledger.memory, is_last: @number == @length) + "\n"
   }
 
-  // The monkey is shown the same score to beat that `is_tallied` counts when he lands.
-  claim if @role is :monkey {
-    result.computer
-      == scoring.self_play(@crossing.deal, @temper, @rival_memory.reading).score(@role)
-  }
-
-  row = Row { number: @number, reading: @crossing.view.reading }
-  match @role {
-    :monkey => Row { ..row, heart: @crossing.deal.heart, computer: @rival().score(:monkey) }
-    // The computer's pearls say whether it chose the right shore, so they'd give the heart away
-    // too.
-    :crocodile => row
-  }
+  text
 }
 
-fn Session.rows(self) -> List<Row> {
-  if @is_ashore() { @finished_rows } else { @finished_rows + [@row_under_way()] }
-}
+fn Session.scorecard(self) -> Text {
+  var rows = @ledger.finished_rows()
+  if not @is_ashore() {
+    rows.push(@ledger.row_under_way(@number, @crossing, @role, @temper))
+  }
 
-fn Session.scorecard(self) -> Text { "\n{scorecard.text(@rows(), @memory, @has_tempers())}\n" }
+  "\n{scorecard.text(rows, @ledger.memory, @has_tempers())}\n"
+}
 
 fn Session.next_crossing(edit self) -> Text {
   @number += 1
-  @crossing = new_crossing(@seed, @number, @memory.reading)
+  @crossing = new_crossing(@seed, @number, @ledger.memory.reading)
   @set_out()
 }
 

@@ -40,9 +40,9 @@ pub fn peek(session: Session) -> Insides {
     crossing: session.crossing,
     number: session.number,
     temper: session.temper,
-    total: session.total,
-    memory: session.memory,
-    rival_memory: session.rival_memory,
+    total: session.ledger.total(),
+    memory: session.ledger.memory,
+    rival_memory: session.ledger.rival_memory,
   }
 }
 

@@ -4,15 +4,14 @@ part of session
 
 // Whether two games differ at most in their seeds, tempers, hearts, hidden cards and nerves, and
 // in what the computer has learned in its own match. The scorecard repeats what earlier endings
-// told, so their rows have to be the same.
+// told, so their entries have to be the same.
 fn look_alike(one: Session, other: Session) -> Bool {
   one.role == other.role
     and one.length == other.length
     and one.has_tempers() == other.has_tempers()
     and one.number == other.number
-    and one.total == other.total
-    and one.finished_rows == other.finished_rows
-    and one.memory == other.memory
+    and one.ledger.entries == other.ledger.entries
+    and one.ledger.memory == other.ledger.memory
     and one.is_over == other.is_over
     and one.crossing.view == other.crossing.view
     and one.crossing.turn == other.crossing.turn
@@ -64,7 +63,7 @@ pub fn next_opening_keeps_secrets(edit one: Session, edit other: Session, line: 
 fn dealt_again(session: Session) -> Session {
   Session {
     ..session,
-    crossing: new_crossing(session.seed, session.number + 1, session.memory.reading),
+    crossing: new_crossing(session.seed, session.number + 1, session.ledger.memory.reading),
   }
 }
 
@@ -126,20 +125,21 @@ pub fn replies_keep_the_temper(edit one: Session, other_temper: Temper, line: St
 
 // The marks and the reading in the computer's own match show only in the score to beat, even when
 // hindsight says why it won more. The proofs about openings cover those here too.
-pub fn replies_keep_the_rival_memory(edit one: Session, other_memory: Memory, line: Str) -> Bool
+pub fn replies_keep_the_rival_memory(edit one: Session, other_ledger: Ledger, line: Str) -> Bool
     fails nothing {
   claim result
 
   if one.is_over or asks_for_next(one, line) { return true }
 
-  var other = Session { ..one, rival_memory: other_memory }
-  if score_to_beat(one) != score_to_beat(other) { return true }
+  var other = Session { ..one, ledger: other_ledger }
+  if not look_alike(one, other) or score_to_beat(one) != score_to_beat(other) { return true }
 
   one.respond(line) == other.respond(line) and look_alike(one, other)
 }
 
 fn score_to_beat(session: Session) -> Int? {
-  rival = scoring.self_play(session.crossing.deal, session.temper, session.rival_memory.reading)
+  rival =
+    scoring.self_play(session.crossing.deal, session.temper, session.ledger.rival_memory.reading)
   rival.score(session.role)
 }
 
@@ -149,7 +149,8 @@ fn have_same_past(one: Session, other: Session) -> Bool {
 }
 
 fn read_alike(one: Session, other: Session) -> Bool {
-  one.crossing.view.reading == other.crossing.view.reading and one.memory == other.memory
+  one.crossing.view.reading == other.crossing.view.reading
+    and one.ledger.memory == other.ledger.memory
 }
 
 // Two games with the same turns give her the same marks and readings, even once they've landed and
@@ -165,5 +166,5 @@ pub fn reading_ignores_secrets(edit one: Session, edit other: Session, line: Str
   _ = one.respond(line)
   _ = other.respond(line)
   one.crossing.view.reading == other.crossing.view.reading
-    and (one.memory == other.memory or not have_same_past(one, other))
+    and (one.ledger.memory == other.ledger.memory or not have_same_past(one, other))
 }

@@ -6,34 +6,30 @@ spec fn Session.is_finished(self) -> Bool { @crossing.turn is none and @number =
 
 spec fn is_tallied(before: Session, after: Session) -> Bool {
   opaque
-  remembers_the_same = after.memory == before.memory and after.rival_memory == before.rival_memory
-  if before.is_ashore() or not after.is_ashore() {
-    return after.total == before.total
-      and after.finished_rows == before.finished_rows
-      and remembers_the_same
-  }
+  (earlier, later) = (before.ledger, after.ledger)
+  if before.is_ashore() or not after.is_ashore() { return later == earlier }
 
   // Nothing that the player does goes into the computer's own match.
-  rival = scoring.self_play(before.crossing.deal, before.temper, before.rival_memory.reading)
+  rival = scoring.self_play(before.crossing.deal, before.temper, earlier.rival_memory.reading)
   score = scoring.of_crossing(after.crossing, rival, after.role)
-  after.total.player == before.total.player + score.player
-    and after.total.computer == before.total.computer + score.computer
-    and after.finished_rows
-      == before.finished_rows + [
-        Row {
+  later.total().player == earlier.total().player + score.player
+    and later.total().computer == earlier.total().computer + score.computer
+    and after.crossing.view.shore() is some(shore)
+    and later.entries
+      == earlier.entries + [
+        Entry {
           number: before.number,
           heart: before.crossing.deal.heart,
-          shore: after.crossing.view.shore(),
-          player: score.player,
-          computer: score.computer,
+          shore,
           reading: before.crossing.view.reading,
+          total: later.total(),
         },
       ]
     and if before.option is none {
-      remembers_the_same
+      later.memory == earlier.memory and later.rival_memory == earlier.rival_memory
     } else {
-      after.memory == before.memory.after(after.crossing.steps)
-        and after.rival_memory == before.rival_memory.after(rival.steps)
+      later.memory == earlier.memory.after(after.crossing.steps)
+        and later.rival_memory == earlier.rival_memory.after(rival.steps)
     }
 }
 
