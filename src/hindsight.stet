@@ -1,11 +1,14 @@
 // The best that the monkey could have done with his hand. The computer's crocodile always answers
 // a view in the same way, so each hand and reading make a puzzle with an exact solution.
-import ./cards { Card }
+import ./cards { Card, Topic }
 import ./crocodile
 import ./crossing { Crossing }
 import ./deal { Deal }
 import ./scoring { Score }
 import ./silence { Temper }
+
+// The most that a hand can win under a reading, and the topics to show on each turn to win it.
+pub data Best { reading: Temper, pearls: Int, turns: List<List<Topic>> }
 
 // Each choice of cards to show, beginning with silence.
 fn choices(crossing: Crossing) -> List<List<Card>> {
@@ -39,29 +42,53 @@ fn best_ending(crossing: Crossing) -> Crossing {
   endings.first_where(ending => pearls(ending) == most) else panic("he can always stay silent")
 }
 
-// What he'd type on each turn.
-fn script(ended: Crossing) -> List<Text> {
-  ended.steps.filter_map(step => {
+pub fn search(deal: Deal, reading: Temper) -> Best {
+  ended = best_ending(Crossing.new(deal, reading))
+  turns = ended.steps.filter_map(step => {
     :show(shown) = step.action else return none
-    if shown.is_empty() { "silent" } else { shown.map(card => card.topic.name).join(" ") }
+    shown.map(card => card.topic)
   })
+
+  Best { reading, pearls: pearls(ended), turns }
 }
 
-pub fn advice(deal: Deal, reading: Temper, score: Score, has_tempers: Bool) -> Text {
-  best = best_ending(Crossing.new(deal, reading))
-  most = pearls(best)
-  no_monkey: Text = if has_tempers { "Taken for a {reading.name}, no monkey" } else { "No monkey" }
-  subject: Text = if has_tempers { "Taken for a {reading.name}, you" } else { "That hand" }
-  var text: Text = if most == 0 {
-    "{no_monkey} could have talked his way out with that hand.\n"
-  } else if most == score.player {
-    "{no_monkey} could have won more with that hand.\n"
+// What he'd type on each turn.
+fn script(best: Best) -> Text {
+  lines = best.turns.map(topics => {
+    if topics.is_empty() { Text("silent") } else { topics.map(topic => topic.name).join(" ") }
+  })
+
+  "  {lines.join(", ")}\n"
+}
+
+type Finding = hopeless | played_best | could_win_more
+
+fn sentence(finding: Finding, best: Best, has_tempers: Bool) -> Text {
+  temper = best.reading.name
+  match (finding, has_tempers) {
+    (:hopeless, false) => "No monkey could have talked his way out with that hand.\n"
+    (:played_best, false) => "No monkey could have won more with that hand.\n"
+    (:could_win_more, false) => "That hand could have won {best.pearls} pearls, with these turns:\n"
+    (:hopeless, true) =>
+      "Taken for a {temper}, no monkey could have talked his way out with that hand.\n"
+    (:played_best, true) => "Taken for a {temper}, no monkey could have won more with that hand.\n"
+    (:could_win_more, true) =>
+      "Taken for a {temper}, you could have won {best.pearls} pearls, with these turns:\n"
+  }
+}
+
+// Tells him how the crossing's `score` compares with the best.
+pub fn advice(best: Best, score: Score, has_tempers: Bool) -> Text {
+  var text = if best.pearls == 0 {
+    sentence(:hopeless, best, has_tempers)
+  } else if best.pearls == score.player {
+    sentence(:played_best, best, has_tempers)
   } else {
-    "{subject} could have won {most} pearls, with these turns:\n  {script(best).join(", ")}\n"
+    sentence(:could_win_more, best, has_tempers) + script(best)
   }
 
   // The search tries every way to play under this reading, so only another reading can beat it.
-  if score.computer > most {
+  if score.computer > best.pearls {
     text += "The computer won more because she read it differently in its own match.\n"
   }
 

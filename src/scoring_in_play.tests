@@ -112,7 +112,8 @@ fn check_report(reply: Str, game: Insides, rival: Crossing, edit total: Score) {
   expect reply.contains(debrief.text(crossing))
   lesson = debrief.lesson(crossing.steps, game.memory, game.number == game.length)
   expect reply.contains("{lesson}\n") == (game.has_tempers)
-  advice = hindsight.advice(crossing.deal, crossing.view.reading, score, game.has_tempers)
+  best = hindsight.search(crossing.deal, crossing.view.reading)
+  advice = hindsight.advice(best, score, game.has_tempers)
   expect reply.contains(advice) == (game.role is :monkey)
   expect reply.contains(scoring.verdict(total)) == (game.number == game.length)
 }

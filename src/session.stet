@@ -235,7 +235,8 @@ fn Session.ending(self, shore: Shore, score: Score) -> Text {
 
   var story = "{narration.ending(@crossing.deal.heart, shore)}\n{@debriefing()}"
   if @role is :monkey {
-    story += hindsight.advice(@crossing.deal, @crossing.view.reading, score, @has_tempers())
+    best = hindsight.search(@crossing.deal, @crossing.view.reading)
+    story += hindsight.advice(best, score, @has_tempers())
   }
 
   story += scoring.report(score, @ledger.total())
