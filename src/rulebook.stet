@@ -116,45 +116,61 @@ fn worth_table(corner: Str, temper: Temper) -> Text {
 }
 
 pub fn model(has_tempers: Bool) -> Text {
-  if has_tempers { "{three_tempers()}\n{her_reading()}" } else { model_of_silence() }
+  page = model_of_silence(has_tempers)
+  if has_tempers { "{page}\n{her_reading()}" } else { page }
 }
 
-fn model_of_silence() -> Text {
+// Without tempers there's only the haggler's table, which goes unnamed.
+fn for_each_temper(has_tempers: Bool, title: Str, draw: fn(Str, Temper) -> Text) -> Text {
+  if not has_tempers { return draw(title, :haggler) }
+  Temper.all.map(temper => draw("{temper.name}: {title}", temper)).join("\n")
+}
+
+fn model_of_silence(has_tempers: Bool) -> Text {
   """
     THE MODEL OF SILENCE
     She takes a monkey to be calm at first, afraid once he has been beside her
-    den, and hardest pressed on a topic that she has asked about. This is how
-    often she expects a card to be still hidden, by the hardest he's been
-    pressed on it. The computer's monkey plays just so. You needn't.
+    den, and hardest pressed on a topic that she has asked about. {about_hiding(has_tempers)}
 
-    {hidden_table("still hidden", :haggler)}
-    So silence may be a blank, a good card held back or a bad one buried. Each
-    topic with no card shown multiplies the odds on the tree by one of these.
-    If he shows the card later, its worth takes the place of the silence.
+    {for_each_temper(has_tempers, "still hidden", hidden_table)}
+    So silence may be a blank, a good card held back or a bad one buried. {about_worths(has_tempers)}
 
-    {worth_table("silence on", :haggler)}
+    {for_each_temper(has_tempers, "silence on", worth_table)}
     """
 }
 
-fn three_tempers() -> Text {
-  hidden = Temper.all.map(temper => hidden_table("{temper.name}: still hidden", temper))
-  worths = Temper.all.map(temper => worth_table("{temper.name}: silence on", temper))
-
-  """
-    THE MODEL OF SILENCE
-    She takes a monkey to be calm at first, afraid once he has been beside her
-    den, and hardest pressed on a topic that she has asked about. This is how
-    often each temper has a card still hidden, by the hardest he's been pressed
-    on it. The computer's monkey plays by one of them all match. You needn't.
-
-    {hidden.join("\n")}
-    So silence may be a blank, a good card held back or a bad one buried. Each
-    topic with no card shown multiplies the odds on the tree by one of these,
-    for the temper that she takes him for. If he shows the card later, its worth
-    takes the place of the silence.
-
-    {worths.join("\n")}
+// These sentences, and those of `about_worths`, begin near the end of one of the page's lines.
+fn about_hiding(has_tempers: Bool) -> Str {
+  if has_tempers {
     """
+      This is how
+      often each temper has a card still hidden, by the hardest he's been pressed
+      on it. The computer's monkey plays by one of them all match. You needn't.
+      """
+  } else {
+    """
+      This is how
+      often she expects a card to be still hidden, by the hardest he's been
+      pressed on it. The computer's monkey plays just so. You needn't.
+      """
+  }
+}
+
+fn about_worths(has_tempers: Bool) -> Str {
+  if has_tempers {
+    """
+      Each
+      topic with no card shown multiplies the odds on the tree by one of these,
+      for the temper that she takes him for. If he shows the card later, its worth
+      takes the place of the silence.
+      """
+  } else {
+    """
+      Each
+      topic with no card shown multiplies the odds on the tree by one of these.
+      If he shows the card later, its worth takes the place of the silence.
+      """
+  }
 }
 
 fn her_reading() -> Text {

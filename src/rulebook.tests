@@ -9,10 +9,10 @@ test "each card is published with its frequencies and its worth" {
 }
 
 test "the model of silence is published, with what silence is worth" {
-  expect has_row(model_of_silence(), "still hidden calm afraid asked")
-  expect has_row(model_of_silence(), "strong tree 8/10 6/10 1/10")
-  expect has_row(model_of_silence(), "mild chest 10/10 10/10 3/10")
-  expect has_row(model_of_silence(), "gaze x0.95 x0.90 x0.59")
+  expect has_row(model_of_silence(false), "still hidden calm afraid asked")
+  expect has_row(model_of_silence(false), "strong tree 8/10 6/10 1/10")
+  expect has_row(model_of_silence(false), "mild chest 10/10 10/10 3/10")
+  expect has_row(model_of_silence(false), "gaze x0.95 x0.90 x0.59")
 }
 
 // The rows of the whole rulebook from this heading to the next empty line.
