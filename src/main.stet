@@ -21,6 +21,8 @@ Options is cli.Cli {
   role as "--as", crossings as "--crossings N", seed as "--seed N", temper as "--temper"
 }
 
+fn Options.has_tempers(self) -> Bool { @temper is not none }
+
 fn print_lines(text: Str) {
   for line in text.lines() { Console.print(line) }
 }
@@ -46,9 +48,9 @@ fn ask_role(edit input: io.Reader, has_tempers: Bool) -> Role? {
 }
 
 fn play(options: Options) {
-  print_lines(rulebook.introduction() + rulebook.mention_of_tempers)
+  print_lines(rulebook.opening())
   var input = io.stdin()
-  role = options.role else ask_role(edit input, has_tempers: options.temper is not none) else return
+  role = options.role else ask_role(edit input, options.has_tempers()) else return
 
   // Each ending reveals about nine bits of the seed, so a short one could be found in mid-match.
   seed = options.seed else Random.below(Int.max_value())
@@ -60,7 +62,7 @@ fn play(options: Options) {
 fn main() -> u8 {
   options = cli.read<Options>("monkey-heart") catch e { return cli.report(e) }
   if options.rules {
-    print_lines(rulebook.text(has_tempers: options.temper is not none))
+    print_lines(rulebook.text(options.has_tempers()))
     return 0
   }
 

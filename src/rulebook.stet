@@ -41,8 +41,11 @@ pub fn introduction() -> Text {
     """
 }
 
-pub const mention_of_tempers: Str =
-  "With --temper, the monkey has habits, and the crocodile learns to read them.\n"
+// What every game begins with. Its last line advertises the option, and isn't a rule, so `text`
+// leaves it out: the plain rules say nothing of tempers, and with the option they explain them.
+pub fn opening() -> Text {
+  introduction() + "With --temper, the monkey has habits, and the crocodile learns to read them.\n"
+}
 
 fn the_river() -> Text {
   """
