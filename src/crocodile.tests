@@ -157,8 +157,9 @@ test "in every view, her move wins the most pearls on average, and is the quicke
   }
 }
 
-// She has read his temper rightly.
-fn self_play(temper: Temper, count: Size) -> List<Crossing> {
+// The computer plays itself on random deals, and she has read his temper rightly. Unlike
+// `scoring.self_play`, this keeps one planner for every move, which makes 40,000 crossings quick.
+fn sample_crossings(temper: Temper, count: Size) -> List<Crossing> {
   var rng = random.new(2), planner = Planner {}
   List.filled_by(count, _ => {
     var crossing = Crossing.new(Deal.roll(edit rng), temper)
@@ -174,7 +175,7 @@ fn self_play(temper: Temper, count: Size) -> List<Crossing> {
 }
 
 test "when she says 70%, the heart is in the tree about 70% of the time" {
-  crossings = self_play(each(Temper.all), 40_000)
+  crossings = sample_crossings(each(Temper.all), 40_000)
   for tenth in 0..10 {
     alike = crossings.filter(crossing => crossing.view.odds().percent() / 10 == tenth)
     said = F64(alike.sum(crossing => crossing.view.odds().percent())) / 100.0
@@ -194,7 +195,7 @@ test "she wins what she planned to, which is well over the 20 pearls of a blind 
 
   planned = F64(pearls) / F64(start.odds().tree + start.odds().chest)
 
-  crossings = self_play(start.reading, 40_000)
+  crossings = sample_crossings(start.reading, 40_000)
   won = crossings.sum(crossing => crossing.score(:crocodile) else panic("they've landed"))
   expect (F64(won) / 40_000.0 - planned).abs() < 0.4
   expect planned > 26.0

@@ -54,11 +54,11 @@ fn face_up_odds(crossing: Crossing) -> Odds {
   odds.of_clues(crossing.view.reading, clues)
 }
 
-// The bar has a mark for each 5%, and a line where the odds are even.
+// The bar has a # for each 5%, and a line where the odds are even.
 fn bar(percent: Int) -> Text {
   filled = (percent + 2) / 5
-  marks = "#".repeat(filled) + ".".repeat(20 - filled)
-  "{marks[..10]}|{marks[10..]}"
+  cells = "#".repeat(filled) + ".".repeat(20 - filled)
+  "{cells[..10]}|{cells[10..]}"
 }
 
 fn chart(crossing: Crossing) -> Text {

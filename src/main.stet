@@ -39,6 +39,8 @@ fn ask_role(edit input: io.Reader, has_tempers: Bool) -> Role? {
     Console.print("\nWill you be the monkey or the crocodile? (monkey, crocodile, quit)")
     line = read_line(edit input)
     if commands.parse_role(line) is some(role) { return role }
+
+    // Either role would do here, since `quit` and the pages are typed in the same way in both.
     match commands.parse(line, :monkey) {
       some(:quit) => return none
       some(:look_up(page)) => print_lines("\n{rulebook.look_up(page, has_tempers)}")

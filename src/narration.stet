@@ -69,9 +69,9 @@ pub fn your_cards(shown: [Card]) -> Text {
   shown.map(card => "You show her: {card.text()}.\n").join("")
 }
 
-pub const boast: Str = "\"My heart? I left it in the tree!\" says the monkey on your back.\n"
+pub const monkeys_tale: Str = "\"My heart? I left it in the tree!\" says the monkey on your back.\n"
 
-pub fn secret(heart: Place) -> Text {
+pub fn own_heart(heart: Place) -> Text {
   match heart {
     :tree => "Your heart really is in the tree. Now to make her believe it.\n"
     :chest => "Your heart is in your chest. She must not work that out.\n"

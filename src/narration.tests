@@ -18,6 +18,6 @@ test "a question is told by its own topic" {
 }
 
 test "the monkey is told where his heart really is" {
-  expect secret(:tree).starts_with("Your heart really is in the tree.")
-  expect secret(:chest).starts_with("Your heart is in your chest.")
+  expect own_heart(:tree).starts_with("Your heart really is in the tree.")
+  expect own_heart(:chest).starts_with("Your heart is in your chest.")
 }

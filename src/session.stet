@@ -26,7 +26,8 @@ pub type Session {
   role: Role,
   seed: Int,
   length: Length,
-  option: TemperOption?,
+  // What `--temper` asked for, which may be a secret one.
+  temper_option: TemperOption?,
   // How the computer's monkey plays. The computer's crocodile is never given it.
   temper: Temper,
   // The crossing that's under way or has just ended, and its number, from 1.
@@ -45,19 +46,28 @@ fn new_crossing(seed: Int, number: Int, reading: Temper) -> Crossing {
 pub fn Session.new(role: Role, seed: Int, length: Length, option: TemperOption? = none) -> Session {
   claim result.number == 1 and result.crossing.deal == new_crossing(seed, 1, :haggler).deal
   claim result.ledger.entries.is_empty()
-  claim result.option == option and result.temper == temper_option.temper(option, seed)
+  claim result.temper_option == option and result.temper == temper_option.temper(option, seed)
 
   // She takes any monkey for a haggler at first.
   claim result.crossing.view.reading == :haggler
   claim result.ledger.memory == Memory.new() and result.ledger.rival_memory == Memory.new()
 
   temper = temper_option.temper(option, seed)
-  Session { role, seed, length, option, temper, crossing: new_crossing(seed, 1, :haggler) }
+  Session {
+    role,
+    seed,
+    length,
+    temper_option: option,
+    temper,
+    crossing: new_crossing(seed, 1, :haggler),
+  }
 }
 
 // Call this once, before the first `respond`.
 pub fn Session.open(edit self) -> Text {
-  claim @crossing.deal == old @crossing.deal and @option == old @option and @temper == old @temper
+  claim @crossing.deal == old @crossing.deal
+    and @temper_option == old @temper_option
+    and @temper == old @temper
   claim @crossing.view.reading == old @crossing.view.reading
   claim @ledger == old @ledger
 
@@ -76,8 +86,8 @@ fn Session.set_out(edit self) -> Text {
   }
 
   scene = match @role {
-    :monkey => narration.secret(@crossing.deal.heart)
-    :crocodile => narration.boast + @computer_shows()
+    :monkey => narration.own_heart(@crossing.deal.heart)
+    :crocodile => narration.monkeys_tale + @computer_shows()
   }
 
   "\n{narration.heading(@number, @length)}{scene}{@board()}"
@@ -86,7 +96,7 @@ fn Session.set_out(edit self) -> Text {
 fn Session.is_ashore(self) -> Bool { @crossing.turn is none }
 
 // Whether the crocodile learns his habits, as she does with any `--temper`.
-fn Session.has_tempers(self) -> Bool { @option is not none }
+fn Session.has_tempers(self) -> Bool { @temper_option is not none }
 
 fn Session.board(self) -> Text {
   match @role {
@@ -112,7 +122,7 @@ pub fn Session.respond(edit self, line: Str) -> Text {
   spec before = old @crossing
 
   // The computer's monkey keeps one temper all match.
-  claim @option == old @option and @temper == old @temper
+  claim @temper_option == old @temper_option and @temper == old @temper
 
   // A deal lasts until its crossing is over, and the next one goes by the seed and its number.
   claim @role == old @role and @seed == old @seed and @length == old @length
@@ -276,6 +286,6 @@ fn Session.next_crossing(edit self) -> Text {
 
 // The seed gives away every deal, so it's only told at the end, as a secret temper is.
 fn Session.parting_words(self) -> Text {
-  told: Text = if @option == :secret { narration.temper_revealed(@temper) } else { "" }
-  told + narration.replay_hint(@seed, @length, @option)
+  told: Text = if @temper_option == :secret { narration.temper_revealed(@temper) } else { "" }
+  told + narration.replay_hint(@seed, @length, @temper_option)
 }

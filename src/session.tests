@@ -63,7 +63,7 @@ pub fn computers_match(session: Session) -> List<Crossing> {
   var memory = Memory.new(), played = List<Crossing>()
   for deal in deals_of(session.seed, session.length) {
     crossing = scoring.self_play(deal, session.temper, memory.reading)
-    if session.option is not none { memory = memory.after(crossing.steps) }
+    if session.temper_option is not none { memory = memory.after(crossing.steps) }
     played.push(crossing)
   }
 
@@ -92,7 +92,7 @@ test "the monkey is told his secret and his hand" {
 
 test "the published tables can be looked up in play" {
   option = each<TemperOption?>(none, :secret)
-  var session = Session { ..session_with(each(Role.all), mixed), option }
+  var session = Session { ..session_with(each(Role.all), mixed), temper_option: option }
   _ = session.open()
   prompt = session.prompt()
   expect session.respond("cards") == "\n{rulebook.card_frequencies()}\n{prompt}"

@@ -104,7 +104,8 @@ pub fn river_keeps_secrets(edit one: Session, edit other: Session, line: Str) ->
 }
 
 // Until the game ends, his temper shows only in the cards that he plays and in the score to beat.
-// The proofs about openings cover those, since games that look alike may differ in temper.
+// This leaves out the reply that opens a crossing. `opening_keeps_secrets` and
+// `next_opening_keeps_secrets` cover that one, since games that look alike may differ in temper.
 pub fn replies_keep_the_temper(edit one: Session, other_temper: Temper, line: Str) -> Bool
     fails nothing {
   claim result
@@ -124,7 +125,8 @@ pub fn replies_keep_the_temper(edit one: Session, other_temper: Temper, line: St
 }
 
 // The marks and the reading in the computer's own match show only in the score to beat, even when
-// hindsight says why it won more. The proofs about openings cover those here too.
+// hindsight says why it won more. This too leaves the reply that opens a crossing to
+// `next_opening_keeps_secrets`, since games that look alike may differ in `rival_memory`.
 pub fn replies_keep_the_rival_memory(edit one: Session, other_ledger: Ledger, line: Str) -> Bool
     fails nothing {
   claim result
@@ -143,11 +145,12 @@ fn score_to_beat(session: Session) -> Int? {
   rival.score(session.role)
 }
 
-// Whether she has the same to go on in two games, whatever their deals, tempers and scores.
+// Whether the same turns have been played in the two games' current crossings.
 fn have_same_past(one: Session, other: Session) -> Bool {
   one.crossing.steps == other.crossing.steps and one.is_ashore() == other.is_ashore()
 }
 
+// Whether she has the same reading and marks in two games, whatever their deals and tempers.
 fn read_alike(one: Session, other: Session) -> Bool {
   one.crossing.view.reading == other.crossing.view.reading
     and one.ledger.memory == other.ledger.memory

@@ -25,7 +25,7 @@ spec fn is_tallied(before: Session, after: Session) -> Bool {
           total: later.total(),
         },
       ]
-    and if before.option is none {
+    and if before.temper_option is none {
       later.memory == earlier.memory and later.rival_memory == earlier.rival_memory
     } else {
       later.memory == earlier.memory.after(after.crossing.steps)
