@@ -84,33 +84,10 @@ fn Ledger.row(self, at: Int) -> Row {
 
 pub fn Ledger.finished_rows(self) -> List<Row> { List.filled_by(@entries.size, at => @row(at)) }
 
-pub fn Ledger.row_under_way(
-  self,
-  number: Int,
-  crossing: Crossing,
-  role: Role,
-  temper: Temper,
-) -> Row {
-  // Once they've landed, the computer's reading is the one for its next crossing, and would give
-  // the wrong score to beat for this one.
+// The computer's own play of the deal of a crossing that's under way.
+pub fn Ledger.rival(self, crossing: Crossing, temper: Temper) -> Crossing {
+  // A crossing is recorded as it ends, and the computer's reading is then the one for the next.
   proved require crossing.turn is not none
 
-  // The crocodile's row has nothing of the deal in it.
-  claim if role is :crocodile { result == Row { number, reading: crossing.view.reading } }
-
-  // The monkey is shown the same score to beat that will be counted when he lands.
-  claim if role is :monkey {
-    result.computer == scoring.self_play(crossing.deal, temper, @rival_memory.reading).score(role)
-  }
-
-  row = Row { number, reading: crossing.view.reading }
-  match role {
-    :monkey => {
-      rival = scoring.self_play(crossing.deal, temper, @rival_memory.reading)
-      Row { ..row, heart: crossing.deal.heart, computer: rival.score(:monkey) }
-    }
-    // The computer's pearls say whether it chose the right shore, so they'd give the heart away
-    // too.
-    :crocodile => row
-  }
+  scoring.self_play(crossing.deal, temper, @rival_memory.reading)
 }

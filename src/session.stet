@@ -17,7 +17,7 @@ import ./monkey
 import ./narration
 import ./river { Move, Shore, View }
 import ./rulebook
-import ./scorecard
+import ./scorecard { Row }
 import ./scoring { Score }
 import ./silence { Temper }
 import ./temper_option { TemperOption }
@@ -269,11 +269,35 @@ fn Session.debriefing(self) -> Text {
   text
 }
 
+fn Session.row_under_way(self) -> Row {
+  proved require not @is_ashore()
+
+  // The crocodile's row has nothing of the deal in it.
+  claim if @role is :crocodile {
+    result == Row { number: @number, reading: @crossing.view.reading }
+  }
+
+  // The monkey is shown the same score to beat that `is_tallied` counts when he lands.
+  claim if @role is :monkey {
+    result.computer
+      == scoring.self_play(@crossing.deal, @temper, @ledger.rival_memory.reading).score(@role)
+  }
+
+  row = Row { number: @number, reading: @crossing.view.reading }
+  match @role {
+    :monkey => {
+      rival = @ledger.rival(@crossing, @temper)
+      Row { ..row, heart: @crossing.deal.heart, computer: rival.score(:monkey) }
+    }
+    // The computer's pearls say whether it chose the right shore, so they'd give the heart away
+    // too.
+    :crocodile => row
+  }
+}
+
 fn Session.scorecard(self) -> Text {
   var rows = @ledger.finished_rows()
-  if not @is_ashore() {
-    rows.push(@ledger.row_under_way(@number, @crossing, @role, @temper))
-  }
+  if not @is_ashore() { rows.push(@row_under_way()) }
 
   "\n{scorecard.text(rows, @ledger.memory, @has_tempers())}\n"
 }

@@ -120,12 +120,17 @@ pub fn replies_keep_the_temper(edit one: Session, other_temper: Temper, line: St
     return true
   }
 
+  // The scorecard has the score to beat, and nothing else that his temper decides.
+  prove one.scorecard() == other.scorecard()
+
   spec command = commands.parse(line, one.role)
   is_same_reply = one.respond(line) == other.respond(line)
 
   // Whatever the command, both games play the same turns, and so make the same entry on landing.
   prove one.crossing == other.crossing by { cases command }
   prove one.ledger.entries == other.ledger.entries
+  prove look_alike(one, other)
+  prove is_same_reply or one.is_over by { cases command }
 
   look_alike(one, other) and (is_same_reply or one.is_over)
 }
