@@ -26,8 +26,10 @@ you have to make her believe it. With `--as monkey --seed 1`, type `silent`:
       parrot  (a blank)                            -      x0.94
 
 She has paid to ask about your pulse. Each number multiplies her odds on the tree, so only your
-branch card helps you. Stay silent until she pays again, then show that card, and stay silent once
-more. With `--as monkey --seed 1`, type `silent`, `silent`, `show branch`, `silent`:
+branch card helps you. Make her pay once more before you show it. Here's the whole crossing,
+counting the line that you've typed already.
+
+With `--as monkey --seed 1`, type `silent`, `silent`, `show branch`, `silent`:
 
       The computer's odds on the tree             chest     |      tree
       Before a word                          50%  ##########|..........
@@ -40,8 +42,7 @@ more. With `--as monkey --seed 1`, type `silent`, `silent`, `show branch`, `sile
         she swims for the tree
       (Had she seen every card)              60%  ##########|##........
 
-Those four lines are the whole crossing, and they win you 7 pearls. Press Enter for the next one, or
-type `quit`.
+She takes you to the tree, and you win 7 pearls. Press Enter for the next crossing, or type `quit`.
 
 ## Play a match
 
